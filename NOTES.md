@@ -1,0 +1,15 @@
+# Notes
+
+## Open questions about the spec
+- **Which order is "the fixed order"?** The spec doesn't say, so the parts come in the order in which it lists them. The ITU's procedure differs in two ways: it asks for help before it gives the persons aboard, and it says a fourth MAYDAY, with the name and call sign again, before the position. The spec says that the opening word comes three times, so there's no fourth. A trainer who teaches the ITU's form should check this.
+- **What about a fix that's dated in the future?** A receiver and a plotter seldom agree to the second, and that mustn't block a call. So a fix may be ahead of `now` by as much as the age limit. Beyond that a clock is wrong and the fix could be of any age, so it's treated as a stale one is, and its age is spoken as unknown.
+- **Is a number that isn't written in digits a number?** "Twelve", "XII", "½" and "²" are left as they were written, since rewriting words would change names such as Ocean's Eleven or Mix.
+
+## Rules that must always hold
+1. Every digit of every number is spoken, in order, as its own word. No number is read as a whole.
+2. The parts always come in the same order, and the call opens with MAYDAY three times.
+3. A part that I left out gets a spoken note. It's never skipped in silence.
+4. A position is never spoken without its hemisphere words, or with the wrong ones.
+5. A fix that's older than my limit is refused, unless I use the marked option, which I can ban.
+6. A stale fix that's let through says its age, and never sounds fresher than it is.
+7. Nothing but the time of its fix gets a call refused.
