@@ -1,0 +1,2 @@
+# distress_call
+A Stet package that writes the script of a spoken distress call.

@@ -1,0 +1,88 @@
+// The words that a script is made of, and how they're printed.
+
+pub type Digit = Int where 0 <= it <= 9
+
+// A digit is a word of its own, so there's no word that stands for a longer number.
+pub type Word =
+  | digit(Digit)
+  | plain(Text)
+  | attached(Text)  // This follows the word before it with no space, as a comma does.
+
+table digit_name(digit: Digit) -> Str {
+  0 => "zero"
+  1 => "one"
+  2 => "two"
+  3 => "three"
+  4 => "four"
+  5 => "five"
+  6 => "six"
+  7 => "seven"
+  8 => "eight"
+  9 => "nine"
+}
+
+// Reads a number digit by digit, with leading zeros if it has fewer than `width` digits.
+pub fn number(value: Size, width: Size = 1) -> List<Word> {
+  claim digits_spoken(result) == digits_of(value, width)
+  claim every word in result { word is :digit(_) }
+
+  value.zero_pad(width).bytes.map(numeral => Word.digit(Int(numeral) - '0'))
+}
+
+// Prints words so that they can follow other text, which means that most start with a space.
+pub fn print(words: [Word]) -> Text {
+  claim result == words.flat_map(word => printed(word))
+  claim if is_speakable(words) { has_no_numeral(result) }
+
+  var text = ""
+  for word in words {
+    match word {
+      :digit(digit) => text.add(" {digit_name(digit)}")
+      :plain(letters) => text.add(" {letters}")
+      :attached(letters) => text.add(letters)
+    }
+  }
+
+  text
+}
+
+// The claims are written in terms of these definitions.
+
+pub spec fn digits_spoken(words: [Word]) -> [Int] {
+  words.flat_map(word => if word is :digit(digit) { [Int(digit)] } else { [] })
+}
+
+pub spec fn digits_of(value: Int, width: Int) -> [Int] {
+  zero_padded(value, width).map(numeral => Int(numeral) - '0')
+}
+
+pub spec fn has_no_numeral(text: [u8]) -> Bool {
+  every byte in text { not '0' <= byte <= '9' }
+}
+
+// Whether no word hides a numeral, which a reader might say as a whole number.
+pub spec fn is_speakable(words: [Word]) -> Bool {
+  every word in words {
+    match word {
+      :digit(_) => true
+      :plain(letters) | :attached(letters) => has_no_numeral(letters)
+    }
+  }
+}
+
+pub spec fn printed(word: Word) -> [u8] {
+  match word {
+    :digit(0) => " zero"
+    :digit(1) => " one"
+    :digit(2) => " two"
+    :digit(3) => " three"
+    :digit(4) => " four"
+    :digit(5) => " five"
+    :digit(6) => " six"
+    :digit(7) => " seven"
+    :digit(8) => " eight"
+    :digit(_) => " nine"
+    :plain(letters) => " " + letters
+    :attached(letters) => letters
+  }
+}
