@@ -1,0 +1,133 @@
+// Turns text that a person typed into words that can be read aloud.
+
+import unicode
+import ./speech { Digit, Word, digits_spoken, has_no_numeral, is_speakable }
+
+// Typed text that has something to say. It's on one line, with single spaces between its words.
+pub type Phrase { pub readonly chars: List<Char> }
+
+// Returns none if the text has nothing but spaces, punctuation and symbols, as "" and "?" do.
+pub fn Phrase.of(text: Str) -> Phrase? {
+  claim (result is none) == is_blank(text)
+  claim if result is some(phrase) { digits_among(phrase.chars) == digits_written(text) }
+
+  typed = text.char_list()
+  if not typed.any(is_readable) { return none }
+
+  var chars = List<Char>(), needs_space = false
+  for at, c in typed {
+    invariant digits_among(chars) == digits_among(typed[..at])
+
+    match kind_of(c) {
+      :invisible => {}
+      :gap => needs_space = not chars.is_empty()
+      :digit(_) | :letter | :mark => {
+        if needs_space { chars.push(' ') }
+        chars.push(c)
+        needs_space = false
+      }
+    }
+  }
+
+  Phrase { chars }
+}
+
+// Reads the phrase as it's written, except that its numbers are read digit by digit.
+pub fn Phrase.spoken(self) -> List<Word> {
+  claim digits_spoken(result) == digits_among(@chars)
+  claim is_speakable(result)
+
+  var words = List<Word>()
+  for at, c in @chars {
+    invariant digits_spoken(words) == digits_among(@chars[..at]) and is_speakable(words)
+
+    if digit_value(c) is some(digit) {
+      words.push(:digit(digit))
+    } else if @name_in_number(at) is some(word) {
+      words.push(word)
+    } else if c != ' ' {
+      words.push(if @starts_word(at) { :plain("{c}") } else { :attached("{c}") })
+    }
+  }
+
+  words
+}
+
+// Returns what to say for a character whose meaning depends on the digit after it. A reader who
+// passed over these would say "one five" for 1.5, 1-5 and 15 alike.
+fn Phrase.name_in_number(self, at: Size) -> Word? {
+  require at < @chars.size
+
+  c = @chars[at]
+  leads_to_fraction = is_dash(c) and @chars.get(at + 1) == '.' and @has_digit_at(at + 2)
+  if not (@has_digit_at(at + 1) or leads_to_fraction) { return none }
+
+  place: Place = if @has_digit_at(at - 1) {
+    :after_digit
+  } else if at == 0 or @chars[at - 1] is ' ' | '(' or is_dash(@chars[at - 1]) {
+    :at_start
+  } else {
+    :after_other
+  }
+
+  name_before_digit(if is_dash(c) { '-' } else { c }, place)
+}
+
+type Place = after_digit | at_start | after_other
+
+table name_before_digit(c: Char, place: Place) -> Word? {
+  '.' | :after_digit or :at_start => :plain("decimal")
+  ',' | :after_digit              => :plain("comma")
+  ':' | :after_digit              => :plain("colon")
+  '/' | :after_digit              => :plain("slash")
+  '-' | :after_digit              => :plain("dash")
+  '-' | :at_start                 => :plain("minus")
+  ' ' | :after_digit              => :attached(",")
+  _   | _                         => none
+}
+
+fn Phrase.starts_word(self, at: Size) -> Bool {
+  require at < @chars.size
+
+  if at == 0 or @chars[at - 1] == ' ' { return true }
+  @has_digit_at(at - 1) and not is_closing_mark(@chars[at])
+}
+
+fn is_dash(c: Char) -> Bool { c == '−' or unicode.category(c) is :dash_punctuation }
+
+fn is_closing_mark(c: Char) -> Bool { c is ',' | '.' | ';' | ':' | '!' | '?' | ')' }
+
+fn Phrase.has_digit_at(self, at: Int) -> Bool {
+  @chars.get(at) is some(c) and digit_value(c) is not none
+}
+
+type Kind = digit(Digit) | letter | mark | gap | invisible
+
+// A line break is only a gap, so that typed text can't pass itself off as another part of the call.
+fn kind_of(c: Char) -> Kind {
+  if digit_value(c) is some(digit) { return :digit(digit) }
+  if c.is_space() or unicode.category(c) is :control { return :gap }
+  if unicode.is_default_ignorable(c) { return :invisible }
+  if unicode.is_punctuation_or_symbol(c) { :mark } else { :letter }
+}
+
+fn is_readable(c: Char) -> Bool { kind_of(c) is :digit(_) | :letter }
+
+// Phones and plotters may be set to type the digits of another script, such as ٣ or ３.
+fn digit_value(c: Char) -> Digit? {
+  claim if Int(c) < 128 {
+    result == if '0' <= c <= '9' { some(Int(c) - 48) } else { none }
+  }
+
+  unicode.digit_value(c)
+}
+
+// The claims are written in terms of these definitions.
+
+pub spec fn is_blank(text: Str) -> Bool { not text.chars.remaining().any(c => is_readable(c)) }
+
+pub spec fn digits_written(text: Str) -> [Int] { digits_among(text.chars.remaining()) }
+
+pub spec fn digits_among(chars: [Char]) -> [Int] {
+  chars.flat_map(c => if unicode.digit_value(c) is some(digit) { [digit] } else { [] })
+}

@@ -1,0 +1,47 @@
+import ./speech
+
+fn spoken(text: Str) -> Text? { speech.print((try Phrase.of(text)).spoken()).trim() }
+
+test "words are left as they were typed" {
+  expect spoken("Taking water, engine dead.") == "Taking water, engine dead."
+  expect spoken("L'Étoile du Nord II") == "L'Étoile du Nord II"
+}
+
+test "numbers in text are read digit by digit" {
+  expect spoken("12 in the water") == "one two in the water"
+  expect spoken("a 40ft ketch, hull B52") == "a four zero ft ketch, hull B five two"
+  expect spoken("fire on deck 2, aft (hold 10).") == "fire on deck two, aft (hold one zero)."
+  expect spoken("007") == "zero zero seven"
+}
+
+test "digits of other scripts are read too" {
+  expect spoken("١٢ and ３４") == "one two and three four"
+}
+
+test "numbers that differ only in their marks sound different" {
+  expect spoken("15") == "one five"
+  expect spoken("1.5") == "one decimal five"
+  expect spoken("1,5") == "one comma five"
+  expect spoken("1-5") == "one dash five"
+  expect spoken("1–5") == "one dash five"
+  expect spoken("1/5") == "one slash five"
+  expect spoken("1:5") == "one colon five"
+  expect spoken("1  5") == "one, five"
+  expect spoken(".5") == "decimal five"
+  expect spoken("air -15") == "air minus one five"
+  expect spoken("air -.5") == "air minus decimal five"
+}
+
+test "a mark that joins a word to a number isn't part of the number" {
+  expect spoken("No.5") == "No. five"
+  expect spoken("F-16") == "F- one six"
+}
+
+test "line breaks, controls and invisible characters don't reach the script" {
+  expect spoken("  fire\r\nOVER\u{2028}and\u{0}out\t") == "fire OVER and out"
+  expect spoken("1\u{200b}2 a\u{202e}b") == "one two ab"
+}
+
+test "text with nothing to say is no phrase" {
+  expect spoken(each("", " ", "\n\t", "\u{a0}\u{200b}", "?", "--", "\u{3164}")) is none
+}
