@@ -114,7 +114,7 @@ fn kind_of(c: Char) -> Kind {
 fn is_readable(c: Char) -> Bool { kind_of(c) is :digit(_) | :letter }
 
 // Phones and plotters may be set to type the digits of another script, such as ٣ or ３.
-fn digit_value(c: Char) -> Digit? {
+pub fn digit_value(c: Char) -> Digit? {
   claim if Int(c) < 128 {
     result == if '0' <= c <= '9' { some(Int(c) - 48) } else { none }
   }

@@ -1,0 +1,28 @@
+import ./speech
+
+fn spelling(text: Str) -> Text? { speech.print(spelled(try Phrase.of(text))).trim() }
+
+test "every letter has its code word, in either case" {
+  expect spelling(each("abcdefghijklm", "ABCDEFGHIJKLM"))
+    == "Alfa Bravo Charlie Delta Echo Foxtrot Golf Hotel India Juliett Kilo Lima Mike"
+  expect spelling(each("nopqrstuvwxyz", "NOPQRSTUVWXYZ"))
+    == "November Oscar Papa Quebec Romeo Sierra Tango Uniform Victor Whiskey X-ray Yankee Zulu"
+}
+
+test "digits are read one by one, and words have a pause between them" {
+  expect spelling("2ABC7") == "two Alfa Bravo Charlie seven"
+  expect spelling(" Al  10 ") == "Alfa Lima, one zero"
+}
+
+test "common marks are named" {
+  expect spelling("-/.,&'’a") == "dash slash stop comma ampersand apostrophe apostrophe Alfa"
+}
+
+test "an accent doesn't change a letter's code word, however it was typed" {
+  expect spelling(each("Éa", "E\u{301}a")) == "Echo Alfa"
+}
+
+test "a character with no code word is kept" {
+  expect spelling("Røst") == "Romeo ø Sierra Tango"
+  expect spelling("海+1") == "海 + one"
+}
