@@ -21,3 +21,5 @@
 - A mark between two digits is named: "decimal", "comma", "colon", "slash" or "dash". A number can start with "minus" or "decimal". Two numbers with only a space between them get a pause, so "2 15" is "two, one five".
 - In spelling, a letter with an accent is spelled as the letter beneath it. Common marks are named, and a character with no code word, such as ø, is kept as it was written.
 - Latitude has two digits of degrees and longitude has three, and minutes always have two digits and three decimals. In decimal degrees, 0 is north or east.
+- The name is said three times, and then spelled once if that's asked for. The call sign is always spelled. The call ends with OVER.
+- The time of the fix is spoken as its hour and minute in UTC, with the seconds dropped.

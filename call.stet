@@ -1,0 +1,114 @@
+// What's known of a distress, and the line that each part of it becomes.
+
+import ./fix { Fix, fix_digits }
+import ./phrase { Phrase, digits_written, is_blank }
+import ./position { names_hemispheres }
+import ./script { Line, Part, Script }
+import ./speech { Word, digits_of, digits_spoken, number }
+import ./spelling { spelled }
+
+// Any part may be left out, since a call with a gap in it is better than no call.
+pub data Call {
+  name: Text = "",
+  spell_name: Bool = false,
+  call_sign: Text = "",
+  fix: Fix? = none,
+  nature: Text = "",
+  persons_aboard: Size? = none,
+  help_wanted: Text = "",
+}
+
+pub fn compose(call: Call) -> Script {
+  claim says_every_part(result.lines, call)
+
+  Script([
+    Line(:opening, []),
+    name_line(call.name, call.spell_name),
+    call_sign_line(call.call_sign),
+    position_line(call.fix),
+    text_line(:nature, call.nature),
+    persons_line(call.persons_aboard),
+    text_line(:help, call.help_wanted),
+    Line(:closing, []),
+  ])
+}
+
+fn name_line(name: Str, spell: Bool) -> Line {
+  claim result.part is :name and says_name(result.words, name, spell)
+
+  typed = Phrase.of(name) else return Line(:name, [:plain("a vessel, name not given")])
+  once = typed.spoken()
+  var words = once + [:attached(",")] + once + [:attached(",")] + once
+  if spell {
+    words += [Word.attached(","), :plain("I spell:")] + spelled(typed)
+  }
+
+  Line(:name, words)
+}
+
+fn call_sign_line(call_sign: Str) -> Line {
+  claim result.part is :call_sign and says_text(result.words, call_sign)
+
+  typed = Phrase.of(call_sign) else return missing(:call_sign)
+  Line(:call_sign, spelled(typed))
+}
+
+fn position_line(given: Fix?) -> Line {
+  claim result.part is :position and says_fix(result.words, given)
+
+  known = given else return missing(:position)
+  Line(:position, fix.spoken(known))
+}
+
+fn text_line(part: Part, text: Str) -> Line {
+  claim result.part == part and says_text(result.words, text)
+
+  typed = Phrase.of(text) else return missing(part)
+  Line(part, typed.spoken())
+}
+
+fn persons_line(persons: Size?) -> Line {
+  claim result.part is :persons and says_count(result.words, persons)
+
+  count = persons else return missing(:persons)
+  Line(:persons, number(count))
+}
+
+fn missing(part: Part) -> Line { Line(part, [:plain("not given")]) }
+
+// The claims are written in terms of these definitions.
+
+// Whether each part has exactly its own digits, in order, or else a note that it's missing.
+pub spec fn says_every_part(lines: [Line], call: Call) -> Bool {
+  lines.size == 8
+    and lines[0].words.is_empty()
+    and says_name(lines[1].words, call.name, call.spell_name)
+    and says_text(lines[2].words, call.call_sign)
+    and says_fix(lines[3].words, call.fix)
+    and says_text(lines[4].words, call.nature)
+    and says_count(lines[5].words, call.persons_aboard)
+    and says_text(lines[6].words, call.help_wanted)
+    and lines[7].words.is_empty()
+}
+
+spec fn says_name(words: [Word], name: Str, spell: Bool) -> Bool {
+  if is_blank(name) { return words == [:plain("a vessel, name not given")] }
+  digits = digits_written(name)
+  digits_spoken(words) == digits + digits + digits + if spell { digits } else { [] }
+}
+
+spec fn says_text(words: [Word], text: Str) -> Bool {
+  if is_blank(text) { is_note(words) } else { digits_spoken(words) == digits_written(text) }
+}
+
+spec fn says_fix(words: [Word], given: Fix?) -> Bool {
+  known = given else return is_note(words)
+  digits_spoken(words) == fix_digits(known) and names_hemispheres(words, known.position)
+}
+
+spec fn says_count(words: [Word], given: Size?) -> Bool {
+  count = given else return is_note(words)
+  digits_spoken(words) == digits_of(count, 1)
+}
+
+spec fn is_note(words: [Word]) -> Bool { words == [:plain("not given")] }
