@@ -12,6 +12,8 @@ import ./script as scripts
 
 pub type Call = calls.Call
 pub type Fix = fixes.Fix
+pub type AgeLimit = fixes.AgeLimit
+pub type Refusal = fixes.Refusal
 
 pub type Position = positions.Position
 pub type Latitude = positions.Latitude
@@ -25,9 +27,12 @@ pub type Script = scripts.Script
 pub type Line = scripts.Line
 pub type Part = scripts.Part
 
-// Returns the script for a call.
-pub fn script(call: Call) -> Script uses nothing {
-  claim calls.says_every_part(result.lines, call)
+// Returns the script for a call, or fails if its fix is more than `max_fix_age` away from `now`.
+// A call with no fix is never refused.
+pub fn script(call: Call, now: Moment, max_fix_age: AgeLimit) -> Script fails Refusal uses nothing {
+  claim fails == (call.fix is some(fix) and not fixes.is_fresh(fix, now, max_fix_age))
+  claim if succeeds { calls.says_every_part(result.lines, call) }
 
+  if call.fix is some(fix) and fixes.refusal(fix, now, max_fix_age) is some(reason) { fail reason }
   calls.compose(call)
 }

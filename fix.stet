@@ -1,9 +1,33 @@
-// A position with the time at which it was taken.
+// A position with the time at which it was taken, and whether that's recent enough.
 
 import ./position { Position, names_hemispheres, position_digits }
 import ./speech { Word, digits_of, digits_spoken, is_speakable, number }
 
 pub data Fix { position: Position, taken_at: Moment }
+
+pub type AgeLimit = Duration where it >= 0s
+
+pub type Refusal =
+  | stale_fix(Duration)   // This holds the fix's age.
+  | future_fix(Duration)  // This holds how far ahead of now the fix is dated.
+
+Refusal is Shown {
+  fn text(self) -> Text {
+    match self {
+      :stale_fix(age) => "the position fix is {age} old, which is over the age limit"
+      :future_fix(lead) => "the position fix is dated {lead} from now, so its age is unknown"
+    }
+  }
+}
+
+// Two clocks seldom agree exactly, so a fix may be a little ahead. If it's further ahead than the
+// limit, one of the clocks is wrong, and the fix could be of any age.
+pub fn refusal(fix: Fix, now: Moment, max_age: AgeLimit) -> Refusal? {
+  claim (result is none) == is_fresh(fix, now, max_age)
+
+  age = now - fix.taken_at
+  if age > max_age { :stale_fix(age) } else if -age > max_age { :future_fix(-age) } else { none }
+}
 
 // Reads the position, and then the hour and minute of the fix.
 pub fn spoken(fix: Fix) -> List<Word> {
@@ -28,6 +52,10 @@ fn spoken_time(moment: Moment) -> List<Word> {
 }
 
 // The claims are written in terms of these definitions.
+
+pub spec fn is_fresh(fix: Fix, now: Moment, max_age: Duration) -> Bool {
+  now.micros() - max_age.micros() <= fix.taken_at.micros() <= now.micros() + max_age.micros()
+}
 
 pub spec fn fix_digits(fix: Fix) -> [Int] {
   position_digits(fix.position) + time_digits(fix.taken_at)

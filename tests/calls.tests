@@ -1,5 +1,5 @@
 // These tests see the package as an importer does.
-import distress_call { Call, Fix, Part, Position, script }
+import distress_call { Call, Fix, Part, Position, Refusal, script }
 import time
 import unicode
 
@@ -20,9 +20,12 @@ fn full_call() -> Call {
   }
 }
 
-fn text_of(call: Call) -> Text { script(call).text() }
+// These two make the call at the moment of its fix, so that it isn't refused.
+fn text_of(call: Call) -> Text { script(call, call.fix?.taken_at else noon, 0s).text() }
 
-fn line_of(call: Call, part: Part) -> Text { script(call).lines[Int(part)].text() }
+fn line_of(call: Call, part: Part) -> Text {
+  script(call, call.fix?.taken_at else noon, 0s).lines[Int(part)].text()
+}
 
 test "a full call" {
   expect text_of(full_call()).lines() == [
@@ -76,4 +79,28 @@ test "the time of a fix agrees with the calendar's" (seconds: i32) {
   digits = [clock.hour / 10, clock.hour % 10, clock.minute / 10, clock.minute % 10]
   expect line_of(Call { fix: fix_at(taken_at) }, :position)
     .ends_with(" west, at {digits.map(digit => names[digit]).join(" ")} UTC")
+}
+
+test "a fix is accepted up to the limit, and refused after it" {
+  call = Call { fix: fix_at(noon) }
+  expect script(call, noon + each(0s, 10m), 10m).text() == text_of(call)
+  expect script(call, noon + 10m + 1us, 10m) fails :stale_fix(600_000_001us)
+  expect script(call, noon + 1us, 0s) fails :stale_fix(1us)
+}
+
+test "a fix may be ahead of the clock, but by no more than the limit" {
+  call = Call { fix: fix_at(noon) }
+  expect script(call, noon - each(2s, 10m), 10m).text() == text_of(call)
+  expect script(call, noon - 11m, 10m) fails :future_fix(11m)
+}
+
+test "a call that's refused can be made without its fix" {
+  call = Call { ..full_call(), fix: none }
+  expect script(call, noon + 100h, 10m).lines[3].text() == "Position not given"
+}
+
+test "a refusal says what's wrong" {
+  expect "{Refusal.stale_fix(15m)}" == "the position fix is 900s old, which is over the age limit"
+  expect "{Refusal.future_fix(1h)}"
+    == "the position fix is dated 3600s from now, so its age is unknown"
 }
