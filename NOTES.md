@@ -23,3 +23,4 @@
 - Latitude has two digits of degrees and longitude has three, and minutes always have two digits and three decimals. In decimal degrees, 0 is north or east.
 - The name is said three times, and then spelled once if that's asked for. The call sign is always spelled. The call ends with OVER.
 - The time of the fix is spoken as its hour and minute in UTC, with the seconds dropped.
+- A fix's age is spoken in hours and minutes, rounded up to the minute. A fix that's a day old or more says its age even if the limit allows it, since no date is spoken.

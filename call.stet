@@ -1,8 +1,7 @@
 // What's known of a distress, and the line that each part of it becomes.
 
-import ./fix { Fix, fix_digits }
+import ./fix { AgeLimit, Fix, is_reading_of }
 import ./phrase { Phrase, digits_written, is_blank }
-import ./position { names_hemispheres }
 import ./script { Line, Part, Script }
 import ./speech { Word, digits_of, digits_spoken, number }
 import ./spelling { spelled }
@@ -18,14 +17,15 @@ pub data Call {
   help_wanted: Text = "",
 }
 
-pub fn compose(call: Call) -> Script {
-  claim says_every_part(result.lines, call)
+// This doesn't refuse a stale fix, so it mustn't be offered to importers except as an opt-out.
+internal fn compose(call: Call, now: Moment, max_age: AgeLimit) -> Script {
+  claim says_every_part(result.lines, call, now, max_age)
 
   Script([
     Line(:opening, []),
     name_line(call.name, call.spell_name),
     call_sign_line(call.call_sign),
-    position_line(call.fix),
+    position_line(call.fix, now, max_age),
     text_line(:nature, call.nature),
     persons_line(call.persons_aboard),
     text_line(:help, call.help_wanted),
@@ -53,11 +53,11 @@ fn call_sign_line(call_sign: Str) -> Line {
   Line(:call_sign, spelled(typed))
 }
 
-fn position_line(given: Fix?) -> Line {
-  claim result.part is :position and says_fix(result.words, given)
+fn position_line(given: Fix?, now: Moment, max_age: AgeLimit) -> Line {
+  claim result.part is :position and says_fix(result.words, given, now, max_age)
 
   known = given else return missing(:position)
-  Line(:position, fix.spoken(known))
+  Line(:position, fix.spoken(known, now, max_age))
 }
 
 fn text_line(part: Part, text: Str) -> Line {
@@ -79,12 +79,12 @@ fn missing(part: Part) -> Line { Line(part, [:plain("not given")]) }
 // The claims are written in terms of these definitions.
 
 // Whether each part has exactly its own digits, in order, or else a note that it's missing.
-pub spec fn says_every_part(lines: [Line], call: Call) -> Bool {
+pub spec fn says_every_part(lines: [Line], call: Call, now: Moment, max_age: Duration) -> Bool {
   lines.size == 8
     and lines[0].words.is_empty()
     and says_name(lines[1].words, call.name, call.spell_name)
     and says_text(lines[2].words, call.call_sign)
-    and says_fix(lines[3].words, call.fix)
+    and says_fix(lines[3].words, call.fix, now, max_age)
     and says_text(lines[4].words, call.nature)
     and says_count(lines[5].words, call.persons_aboard)
     and says_text(lines[6].words, call.help_wanted)
@@ -101,9 +101,9 @@ spec fn says_text(words: [Word], text: Str) -> Bool {
   if is_blank(text) { is_note(words) } else { digits_spoken(words) == digits_written(text) }
 }
 
-spec fn says_fix(words: [Word], given: Fix?) -> Bool {
+spec fn says_fix(words: [Word], given: Fix?, now: Moment, max_age: Duration) -> Bool {
   known = given else return is_note(words)
-  digits_spoken(words) == fix_digits(known) and names_hemispheres(words, known.position)
+  is_reading_of(words, known, now, max_age)
 }
 
 spec fn says_count(words: [Word], given: Size?) -> Bool {

@@ -31,8 +31,21 @@ pub type Part = scripts.Part
 // A call with no fix is never refused.
 pub fn script(call: Call, now: Moment, max_fix_age: AgeLimit) -> Script fails Refusal uses nothing {
   claim fails == (call.fix is some(fix) and not fixes.is_fresh(fix, now, max_fix_age))
-  claim if succeeds { calls.says_every_part(result.lines, call) }
+  claim if succeeds { calls.says_every_part(result.lines, call, now, max_fix_age) }
 
   if call.fix is some(fix) and fixes.refusal(fix, now, max_fix_age) is some(reason) { fail reason }
-  calls.compose(call)
+  calls.compose(call, now, max_fix_age)
+}
+
+// Returns the same script as `script` does, except that it lets through a fix that `script` would
+// refuse, and speaks a warning with that fix's age.
+pub restricted fn script_allowing_stale_fix(
+  call: Call,
+  now: Moment,
+  max_fix_age: AgeLimit,
+) -> Script uses nothing {
+  weakens "The position may be out of date, so rescuers may search where the vessel no longer is."
+  claim calls.says_every_part(result.lines, call, now, max_fix_age)
+
+  calls.compose(call, now, max_fix_age)
 }

@@ -29,13 +29,12 @@ pub fn refusal(fix: Fix, now: Moment, max_age: AgeLimit) -> Refusal? {
   if age > max_age { :stale_fix(age) } else if -age > max_age { :future_fix(-age) } else { none }
 }
 
-// Reads the position, and then the hour and minute of the fix.
-pub fn spoken(fix: Fix) -> List<Word> {
-  claim digits_spoken(result) == fix_digits(fix)
-  claim names_hemispheres(result, fix.position)
+// Reads the position, the hour and minute of the fix, and then any warning about its age.
+pub fn spoken(fix: Fix, now: Moment, max_age: AgeLimit) -> List<Word> {
+  claim is_reading_of(result, fix, now, max_age)
   claim is_speakable(result)
 
-  position.spoken(fix.position) + spoken_time(fix.taken_at)
+  position.spoken(fix.position) + spoken_time(fix.taken_at) + spoken_warning(fix, now, max_age)
 }
 
 fn spoken_time(moment: Moment) -> List<Word> {
@@ -51,14 +50,79 @@ fn spoken_time(moment: Moment) -> List<Word> {
     + [:plain("UTC")]
 }
 
+fn spoken_warning(fix: Fix, now: Moment, max_age: AgeLimit) -> List<Word> {
+  claim digits_spoken(result) == warning_digits(fix, now, max_age)
+  claim has_right_warning(result, fix, now, max_age)
+  claim not result.any(
+    word => word is :plain("north") | :plain("south") | :plain("east") | :plain("west")
+  )
+  claim is_speakable(result)
+
+  age = now - fix.taken_at
+  match refusal(fix, now, max_age) {
+    some(:future_fix(_)) => [:attached(","), :plain("warning, the age of this fix is unknown")]
+    some(:stale_fix(_)) => spoken_age(age)
+    // No date is spoken, so under a long limit yesterday's fix would otherwise pass for today's.
+    none => if age >= 24h { spoken_age(age) } else { [] }
+  }
+}
+
+// The age is rounded up, so that a fix never sounds fresher than it is.
+fn spoken_age(age: Duration) -> List<Word> {
+  require age > 0s
+
+  total_minutes = age.micros().ceil_div(60_000_000)
+  hours = total_minutes / 60
+  minutes = total_minutes % 60
+
+  var words: List<Word> = [:attached(","), :plain("warning, this fix is")]
+  if hours > 0 {
+    words += number(hours) + [:plain(if hours == 1 { "hour" } else { "hours" })]
+  }
+
+  words + number(minutes) + [:plain(if minutes == 1 { "minute old" } else { "minutes old" })]
+}
+
 // The claims are written in terms of these definitions.
 
 pub spec fn is_fresh(fix: Fix, now: Moment, max_age: Duration) -> Bool {
   now.micros() - max_age.micros() <= fix.taken_at.micros() <= now.micros() + max_age.micros()
 }
 
-pub spec fn fix_digits(fix: Fix) -> [Int] {
-  position_digits(fix.position) + time_digits(fix.taken_at)
+pub spec fn is_reading_of(words: [Word], fix: Fix, now: Moment, max_age: Duration) -> Bool {
+  digits_spoken(words)
+      == position_digits(fix.position)
+        + time_digits(fix.taken_at)
+        + warning_digits(fix, now, max_age)
+    and names_hemispheres(words, fix.position)
+    and has_right_warning(words, fix, now, max_age)
+}
+
+spec fn has_right_warning(words: [Word], fix: Fix, now: Moment, max_age: Duration) -> Bool {
+  words.has(:plain("warning, this fix is")) == is_old(fix, now, max_age)
+    and words.has(:plain("warning, the age of this fix is unknown"))
+      == (fix.taken_at - now > max_age)
+}
+
+spec fn is_old(fix: Fix, now: Moment, max_age: Duration) -> Bool {
+  now - fix.taken_at > max_age or now - fix.taken_at >= 24h
+}
+
+spec fn warning_digits(fix: Fix, now: Moment, max_age: Duration) -> [Int] {
+  if not is_old(fix, now, max_age) { return [] }
+  minutes = spoken_minutes(now - fix.taken_at)
+  if minutes < 60 {
+    digits_of(minutes, 1)
+  } else {
+    digits_of(minutes / 60, 1) + digits_of(minutes % 60, 1)
+  }
+}
+
+spec fn spoken_minutes(age: Duration) -> Int {
+  // It's never less than the true age, and is less than a minute more.
+  claim age.micros() <= result * 60_000_000 < age.micros() + 60_000_000
+
+  -(-age.micros()).floor_div(60_000_000)
 }
 
 spec fn time_digits(moment: Moment) -> [Int] {

@@ -69,6 +69,7 @@ fn degrees_and_minutes(angle: F64) -> (Size, Minutes) {
 pub fn spoken(position: Position) -> List<Word> {
   claim digits_spoken(result) == position_digits(position)
   claim names_hemispheres(result, position)
+  claim not result.any(word => word is :plain(text) and text.starts_with("warning"))
   claim is_speakable(result)
 
   Position { latitude, longitude } = position

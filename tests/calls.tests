@@ -1,5 +1,7 @@
 // These tests see the package as an importer does.
-import distress_call { Call, Fix, Part, Position, Refusal, script }
+import distress_call {
+  AgeLimit, Call, Fix, Part, Position, Refusal, script, script_allowing_stale_fix,
+}
 import time
 import unicode
 
@@ -103,4 +105,48 @@ test "a refusal says what's wrong" {
   expect "{Refusal.stale_fix(15m)}" == "the position fix is 900s old, which is over the age limit"
   expect "{Refusal.future_fix(1h)}"
     == "the position fix is dated 3600s from now, so its age is unknown"
+}
+
+// Returns what's said after the time of a fix that's let through.
+fn warning_at(age: Duration, limit: AgeLimit) -> Text {
+  line = script_allowing_stale_fix(Call { fix: fix_at(noon) }, noon + age, limit).lines[3].text()
+  line.strip_prefix(line_of(Call { fix: fix_at(noon) }, :position))
+    else panic("the position changed")
+}
+
+test "a stale fix that's let through says its age, digit by digit" {
+  expect warning_at(25m, 10m) == ", warning, this fix is two five minutes old"
+  expect warning_at(1h, 10m) == ", warning, this fix is one hour zero minutes old"
+  expect warning_at(120h + 1m, 10m) == ", warning, this fix is one two zero hours one minute old"
+}
+
+test "an age is rounded up" {
+  expect warning_at(1us, 0s) == ", warning, this fix is one minute old"
+  expect warning_at(10m + 1us, 10m) == ", warning, this fix is one one minutes old"
+  expect warning_at(2h - 1s, 10m) == ", warning, this fix is two hours zero minutes old"
+}
+
+test "a fix from the future that's let through doesn't pass for a fresh one" {
+  expect warning_at(each(-11m, -9000h), 10m) == ", warning, the age of this fix is unknown"
+}
+
+test "a fix that's a day old says so, whatever the limit" {
+  expect warning_at(24h - 1s, 48h) == ""
+  expect script(Call { fix: fix_at(noon) }, noon + 24h, 48h).lines[3]
+    .text()
+    .ends_with("UTC, warning, this fix is two four hours zero minutes old")
+}
+
+test "the option changes nothing in a call that would be accepted" (
+  call: Call,
+  now: Moment,
+  limit: AgeLimit,
+) {
+  text = script_allowing_stale_fix(call, now, limit).text()
+  accepted = script(call, now, limit) catch _ {
+    expect text.contains("UTC, warning, ")
+    return
+  }
+
+  expect accepted.text() == text
 }
