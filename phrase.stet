@@ -11,6 +11,10 @@ pub fn Phrase.of(text: Str) -> Phrase? {
   claim (result is none) == is_blank(text)
   claim if result is some(phrase) { digits_among(phrase.chars) == digits_written(text) }
 
+  // These two don't depend on is_readable, which the code shares with is_blank.
+  claim if text.is_empty() { result is none }
+  claim if result is none { digits_written(text).is_empty() }
+
   typed = text.char_list()
   if not typed.any(is_readable) { return none }
 
