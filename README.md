@@ -1,2 +1,79 @@
 # distress_call
-A Stet package that writes the script of a spoken distress call.
+A Stet package that writes the script of a spoken distress call, the same way every time, for a chartplotter or a training app. The parts come in a fixed order, every number is read digit by digit, and a position fix that's too old is refused. It only computes, so it needs no grants, and you pass it the time.
+
+Add it to your program with `stet add PATH_TO_THIS_FOLDER marine/distress_call`.
+
+```stet
+import marine/distress_call { Call, Fix, Position }
+
+fn main() {
+  now = Clock.now()
+  call = Call {
+    name: "Sea Fox 2",
+    spell_name: true,
+    call_sign: "MKLB7",
+    fix: Fix { position: Position.from_degrees(50.20575, -1.5), taken_at: now - 2m },
+    nature: "holed, 1.5 meters of water in the hull",
+    persons_aboard: 12,
+  }
+
+  // If the fix is too old, make the call without it.
+  script = distress_call.script(call, now, max_fix_age: 10m) catch refusal {
+    Log.line("{refusal}")
+    distress_call.script(Call { ..call, fix: none }, now, max_fix_age: 10m)
+  }
+
+  Console.print(script.text())
+}
+```
+
+At 11:57 UTC, that prints:
+
+```text
+MAYDAY, MAYDAY, MAYDAY
+This is Sea Fox two, Sea Fox two, Sea Fox two, I spell: Sierra Echo Alfa, Foxtrot Oscar X-ray, two
+Call sign Mike Kilo Lima Bravo seven
+Position five zero degrees one two decimal three four five minutes north, zero zero one degrees three zero decimal zero zero zero minutes west, at one one five five UTC
+Nature of distress: holed, one decimal five meters of water in the hull
+Persons aboard: one two
+Help wanted: not given
+OVER
+```
+
+demo/main.stet is a whole program to start from. The order differs a little from the ITU's, and a number that was typed as a word, such as "twelve", stays as it is. NOTES.md explains both.
+
+| Name | What it is |
+|-|-|
+| `Call` | `name`, `spell_name`, `call_sign`, `fix`, `nature`, `persons_aboard` and `help_wanted`. Any of them can be left out. |
+| `script(call, now, max_fix_age)` | Returns a `Script`. It fails with `:stale_fix(age)` if the fix is older than the limit, and `:future_fix(lead)` if it's dated further ahead than that. |
+| `script_allowing_stale_fix(call, now, max_fix_age)` | The same, but it lets those fixes through with a warning. |
+| `Script.text()` | The whole script. To show a part at a time, use `lines`, each of which has a `part` and a `text()`. |
+| `Position.from_degrees(latitude, longitude)` | Takes decimal degrees, with south and west negative, and rounds to a thousandth of a minute. It fails with `:bad_latitude` or `:bad_longitude`. |
+| `Position { latitude, longitude }` | Takes a `Latitude` and a `Longitude`, as in `Latitude { degrees: 50, minutes: 12.345, hemisphere: :north }`. |
+
+## Stale fixes
+`script_allowing_stale_fix` ends a stale position with its age, as in "warning, this fix is two five minutes old". It's an opt-out, so a program can ban it in its package.stet:
+
+```text
+limits
+  nobody may use marine/distress_call.script_allowing_stale_fix
+```
+
+The ban doesn't stop your code from passing a long limit or the wrong time.
+
+## What's proved
+These hold for every script that either function returns.
+- Each part speaks exactly its own digits, in order, each as its own word. That covers the digits in typed text, the position, the time and age of the fix, and the persons aboard. None of the numerals 0 to 9 is left in the text.
+- The script starts with MAYDAY three times, and has each of its eight parts once, in the fixed order.
+- A part that's none or empty gets its note. Which other text counts as blank is only tested, but text with a digit never does.
+- A position has both of its hemisphere words, and neither of the opposite ones. `from_degrees` takes each hemisphere from its number's sign.
+- `script` refuses a call if its fix is further from `now` than the limit, and at no other time.
+- A stale fix that's let through has a warning with the digits of its age, rounded up to the minute. One that's dated too far ahead has a warning that its age is unknown.
+
+## What's only tested
+- The words between the digits: typed words, the radio alphabet, units such as "degrees" and "hours", and where each of those and the hemisphere words stand.
+- The degrees and minutes that `from_degrees` works out.
+- That typed text can't add a line to the script, or leave another script's numerals in it.
+- That the ban works, and that a refusal names the right reason.
+
+The ranges of a latitude, a longitude, a count and an age limit are checked as they're made. One that's out of range is the caller's bug, and panics, so give numbers from a receiver to `from_degrees`.

@@ -1,0 +1,31 @@
+// Prints a call with a fresh fix, and then the same call after the fix has gone stale.
+import distress_call { Call, Fix, Position }
+
+const max_fix_age = 10m
+
+// A refusal shouldn't leave a skipper with nothing to say, so this makes the call without its fix.
+fn print_call(call: Call, now: Moment) {
+  script = distress_call.script(call, now, max_fix_age) catch refusal {
+    Console.print("(Leaving out the position, because {refusal}.)")
+    distress_call.script(Call { ..call, fix: none }, now, max_fix_age)
+  }
+
+  Console.print(script.text())
+}
+
+fn main() {
+  now = Clock.now()
+  call = Call {
+    name: "Sea Fox 2",
+    spell_name: true,
+    call_sign: "MKLB7",
+    fix: Fix { position: Position.from_degrees(50.20575, -1.5), taken_at: now - 2m },
+    nature: "holed, 1.5 meters of water in the hull",
+    persons_aboard: 12,
+    help_wanted: "pumps and a tow",
+  }
+
+  print_call(call, now)
+  Console.print("\nHalf an hour later, with no new fix:\n")
+  print_call(call, now + 30m)
+}

@@ -1,0 +1,12 @@
+import system { FakeLog, FakeStdout }
+
+test "the demo gives the position while it's fresh, and a note once it's stale" {
+  var stdout = FakeStdout.new()
+  code = with Console = edit stdout, Log = FakeLog.new() { main() }
+  expect code == 0
+
+  printed = stdout.out.utf8_lossy()
+  [fresh, stale] =
+    printed.lines().filter(line => line.starts_with("Position")) else panic("{printed}")
+  expect fresh.starts_with("Position five zero degrees") and stale == "Position not given"
+}
