@@ -37,6 +37,13 @@ pub fn Position.from_degrees(latitude: F64, longitude: F64) -> Position fails In
       and (result.longitude.hemisphere is :west) == (longitude < 0.0)
   }
 
+  claim if succeeds {
+    is_rounding_of(latitude, result.latitude.degrees, result.latitude.minutes)
+      and is_rounding_of(longitude, result.longitude.degrees, result.longitude.minutes)
+  }
+
+  claim never panics
+
   if not (latitude.abs() <= 90.0) { fail :bad_latitude }
   if not (longitude.abs() <= 180.0) { fail :bad_longitude }
 
@@ -60,7 +67,11 @@ const thousandths_in_degree = 60_000
 
 // The whole angle is rounded before it's split, so that the minutes never round up to 60.
 fn degrees_and_minutes(angle: F64) -> (Size, Minutes) {
+  require angle.abs() <= 180.0
+  claim never panics
+
   rounded = (angle.abs() * F64(thousandths_in_degree)).round()
+  prove 0.0 <= rounded <= 10_800_000.5
   thousandths = rounded.to_int(0, 180 * thousandths_in_degree) else panic("the angle was checked")
   (thousandths / thousandths_in_degree, Minutes.units(thousandths % thousandths_in_degree))
 }
@@ -93,7 +104,25 @@ fn angle(degrees: Size, width: Size, minutes: Minutes) -> List<Word> {
     + [:plain("minutes")]
 }
 
+// However a position was made, it's no further than a pole, or than halfway around the earth.
+pub proof fn is_on_the_earth(position: Position) {
+  spec latitude = position.latitude
+  spec longitude = position.longitude
+
+  claim 0 <= in_thousandths(latitude.degrees, latitude.minutes) <= 90 * 60_000
+  claim 0 <= in_thousandths(longitude.degrees, longitude.minutes) <= 180 * 60_000
+  claim 0 <= latitude.minutes.units < 60_000 and 0 <= longitude.minutes.units < 60_000
+}
+
 // The claims are written in terms of these definitions.
+
+// The size of an angle, in thousandths of a minute.
+spec fn in_thousandths(degrees: Int, minutes: Minutes) -> Int { degrees * 60_000 + minutes.units }
+
+// The small excess over half a thousandth allows for the rounding of the floats.
+spec fn is_rounding_of(angle: F64, degrees: Int, minutes: Minutes) -> Bool {
+  (angle.abs() * 60_000.0 - F64(in_thousandths(degrees, minutes))).abs() <= 0.500_001
+}
 
 pub spec fn position_digits(position: Position) -> [Int] {
   digits_of(position.latitude.degrees, 2)

@@ -1,3 +1,6 @@
+import sim
+import tasks
+
 fn aloud(latitude: F64, longitude: F64) -> Text {
   speech.print(spoken(Position.from_degrees(latitude, longitude))).trim()
 }
@@ -34,6 +37,24 @@ test "a position that isn't on the earth is refused" {
   expect Position.from_degrees(bad, 0.0) fails :bad_latitude
   expect Position.from_degrees(0.0, bad) fails :bad_longitude
   expect Position.from_degrees(each(90.0000001, -90.0000001), 0.0) fails :bad_latitude
+}
+
+test "a latitude goes as far as the pole, and no further" {
+  expect Latitude { degrees: 89, minutes: 59.999, hemisphere: :south }.degrees == 89
+  expect Latitude { degrees: 90, minutes: 0, hemisphere: :south }.degrees == 90
+
+  sim.allow_panics(1)
+  (degrees, minutes) = each((90, Minutes(0.001)), (90, Minutes(30)), (91, Minutes(0)))
+  expect tasks.isolated(() => Latitude { degrees, minutes, hemisphere: :south }) fails
+}
+
+test "a longitude goes halfway around the earth, and no further" {
+  expect Longitude { degrees: 179, minutes: 59.999, hemisphere: :west }.degrees == 179
+  expect Longitude { degrees: 180, minutes: 0, hemisphere: :west }.degrees == 180
+
+  sim.allow_panics(1)
+  (degrees, minutes) = each((180, Minutes(0.001)), (181, Minutes(0)))
+  expect tasks.isolated(() => Longitude { degrees, minutes, hemisphere: :west }) fails
 }
 
 fn is_nearest(angle: F64, degrees: Int, minutes: Minutes) -> Bool {
