@@ -3,7 +3,7 @@
 import ./fix { AgeLimit, Fix, is_reading_of }
 import ./phrase { Phrase, digits_written, is_blank }
 import ./script { Line, Part, Script }
-import ./speech { Word, digits_of, digits_spoken, number }
+import ./speech { Word, digit_words, digits_of, digits_spoken, number }
 import ./spelling { spelled }
 
 // Any part may be left out, since a call with a gap in it is better than no call.
@@ -108,7 +108,7 @@ spec fn says_fix(words: [Word], given: Fix?, now: Moment, max_age: Duration) -> 
 
 spec fn says_count(words: [Word], given: Size?) -> Bool {
   count = given else return is_note(words)
-  digits_spoken(words) == digits_of(count, 1)
+  words == digit_words(count, 1) and digits_spoken(words) == digits_of(count, 1)
 }
 
 spec fn is_note(words: [Word]) -> Bool { words == [:plain("not given")] }

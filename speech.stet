@@ -23,9 +23,11 @@ table digit_name(digit: Digit) -> Str {
 
 // Reads a number digit by digit, with leading zeros if it has fewer than `width` digits.
 pub fn number(value: Size, width: Size = 1) -> List<Word> {
+  claim result == digit_words(value, width)
   claim digits_spoken(result) == digits_of(value, width)
   claim every word in result { word is :digit(_) }
 
+  proof has_a_word_for_each_numeral(value, width)
   value.zero_pad(width).bytes.map(numeral => Word.digit(Int(numeral) - '0'))
 }
 
@@ -56,6 +58,14 @@ pub spec fn digits_of(value: Int, width: Int) -> [Int] {
   zero_padded(value, width).map(numeral => Int(numeral) - '0')
 }
 
+// A number's reading, which is a word for each of its digits and nothing else.
+pub spec fn digit_words(value: Int, width: Int) -> [Word] {
+  decreases max(value, 0) + max(width, 0)
+
+  before = if value >= 10 or width > 1 { digit_words(value / 10, width - 1) } else { [] }
+  before + [Word.digit(value.floor_mod(10))]
+}
+
 pub spec fn has_no_numeral(text: [u8]) -> Bool {
   every byte in text { not '0' <= byte <= '9' }
 }
@@ -84,5 +94,21 @@ pub spec fn printed(word: Word) -> [u8] {
     :digit(_) => " nine"
     :plain(letters) => " " + letters
     :attached(letters) => letters
+  }
+}
+
+proof fn has_a_word_for_each_numeral(value: Int, width: Int) {
+  require value >= 0
+  decreases value + max(width, 0)
+
+  spec words = digit_words(value, width)
+  spec numerals = zero_padded(value, width)
+
+  claim words.size == numerals.size
+  claim every at, word in words { word is :digit(digit) and digit == Int(numerals[at]) - '0' }
+
+  if value >= 10 or width > 1 {
+    has_a_word_for_each_numeral(value / 10, width - 1)
+    prove numerals == zero_padded(value / 10, width - 1) + [u8(value % 10 + '0')]
   }
 }

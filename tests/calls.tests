@@ -68,6 +68,11 @@ test "nobody aboard isn't the same as not knowing" {
   expect line_of(Call { persons_aboard: 0 }, :persons) == "Persons aboard: zero"
 }
 
+test "a round count isn't also read as a whole" {
+  expect line_of(Call { persons_aboard: 20 }, :persons) == "Persons aboard: two zero"
+  expect line_of(Call { persons_aboard: 3000 }, :persons) == "Persons aboard: three zero zero zero"
+}
+
 test "typed text can't add a line, or leave a numeral to be read whole" (call: Call) {
   text = text_of(call)
   expect text.lines().size == 8
