@@ -1,7 +1,7 @@
 // A position with the time at which it was taken, and whether that's recent enough.
 
-import ./position { Position, names_hemispheres, position_digits }
-import ./speech { Word, digits_of, digits_spoken, is_speakable, number }
+import ./position { Position, names_hemispheres, position_digits, position_words }
+import ./speech { Word, digit_words, digits_of, digits_spoken, is_speakable, number }
 
 pub data Fix { position: Position, taken_at: Moment }
 
@@ -38,12 +38,17 @@ pub fn spoken(fix: Fix, now: Moment, max_age: AgeLimit) -> List<Word> {
 }
 
 fn spoken_time(moment: Moment) -> List<Word> {
+  claim result == time_words(moment)
   claim digits_spoken(result) == time_digits(moment)
   claim every word in result {
     word is :digit(_) | :attached(",") | :plain("at") | :plain("UTC")
   }
 
   minute_of_day = moment.seconds().floor_mod(86_400) / 60
+
+  // Without these two steps, the proofs above need a long search.
+  prove minute_of_day / 60 == moment.seconds().floor_div(3600).floor_mod(24)
+  prove minute_of_day % 60 == moment.seconds().floor_div(60).floor_mod(60)
   [Word.attached(","), :plain("at")]
     + number(minute_of_day / 60, 2)
     + number(minute_of_day % 60, 2)
@@ -90,7 +95,8 @@ pub spec fn is_fresh(fix: Fix, now: Moment, max_age: Duration) -> Bool {
 }
 
 pub spec fn is_reading_of(words: [Word], fix: Fix, now: Moment, max_age: Duration) -> Bool {
-  digits_spoken(words)
+  (position_words(fix.position) + time_words(fix.taken_at)).is_prefix_of(words)
+    and digits_spoken(words)
       == position_digits(fix.position)
         + time_digits(fix.taken_at)
         + warning_digits(fix, now, max_age)
@@ -123,6 +129,13 @@ spec fn spoken_minutes(age: Duration) -> Int {
   claim age.micros() <= result * 60_000_000 < age.micros() + 60_000_000
 
   -(-age.micros()).floor_div(60_000_000)
+}
+
+spec fn time_words(moment: Moment) -> [Word] {
+  [Word.attached(","), :plain("at")]
+    + digit_words(moment.seconds().floor_div(3600).floor_mod(24), 2)
+    + digit_words(moment.seconds().floor_div(60).floor_mod(60), 2)
+    + [Word.plain("UTC")]
 }
 
 spec fn time_digits(moment: Moment) -> [Int] {

@@ -1,6 +1,6 @@
 // Latitude and longitude, and how they're read aloud.
 
-import ./speech { Word, digits_of, digits_spoken, is_speakable, number }
+import ./speech { Word, digit_words, digits_of, digits_spoken, is_speakable, number }
 
 // A thousandth of a minute is under two meters, and is what chartplotters show.
 pub type Minutes = Decimal(3) where 0 <= it < 60
@@ -78,6 +78,7 @@ fn degrees_and_minutes(angle: F64) -> (Size, Minutes) {
 
 // Every position has the same number of digits, so that a listener can tell if one was lost.
 pub fn spoken(position: Position) -> List<Word> {
+  claim result == position_words(position)
   claim digits_spoken(result) == position_digits(position)
   claim names_hemispheres(result, position)
   claim not result.any(word => word is :plain(text) and text.starts_with("warning"))
@@ -91,6 +92,7 @@ pub fn spoken(position: Position) -> List<Word> {
 }
 
 fn angle(degrees: Size, width: Size, minutes: Minutes) -> List<Word> {
+  claim result == angle_words(degrees, width, minutes)
   claim digits_spoken(result) == digits_of(degrees, width) + minutes_digits(minutes)
   claim every word in result {
     word is :digit(_) | :plain("degrees") | :plain("decimal") | :plain("minutes")
@@ -122,6 +124,25 @@ spec fn in_thousandths(degrees: Int, minutes: Minutes) -> Int { degrees * 60_000
 // The small excess over half a thousandth allows for the rounding of the floats.
 spec fn is_rounding_of(angle: F64, degrees: Int, minutes: Minutes) -> Bool {
   (angle.abs() * 60_000.0 - F64(in_thousandths(degrees, minutes))).abs() <= 0.500_001
+}
+
+// The latitude comes first, and each hemisphere comes straight after its own angle.
+pub spec fn position_words(position: Position) -> [Word] {
+  Position { latitude, longitude } = position
+  angle_words(latitude.degrees, 2, latitude.minutes)
+    + [if latitude.hemisphere is :north { Word.plain("north") } else { :plain("south") }]
+    + [Word.attached(",")]
+    + angle_words(longitude.degrees, 3, longitude.minutes)
+    + [if longitude.hemisphere is :east { Word.plain("east") } else { :plain("west") }]
+}
+
+spec fn angle_words(degrees: Int, width: Int, minutes: Minutes) -> [Word] {
+  digit_words(degrees, width)
+    + [Word.plain("degrees")]
+    + digit_words(minutes.units / 1000, 2)
+    + [Word.plain("decimal")]
+    + digit_words(minutes.units % 1000, 3)
+    + [Word.plain("minutes")]
 }
 
 pub spec fn position_digits(position: Position) -> [Int] {
