@@ -1,7 +1,12 @@
 // A position with the time at which it was taken, and whether that's recent enough.
 
+part proofs/fix
+
 import ./position { Position, names_hemispheres, position_digits, position_words }
-import ./speech { Word, digit_words, digits_of, digits_spoken, is_speakable, number }
+import ./speech {
+  Word, digit_words, digits_of, digits_spoken, is_speakable, last_number_heard, number,
+  number_is_heard,
+}
 
 pub data Fix { position: Position, taken_at: Moment }
 
@@ -56,6 +61,7 @@ fn spoken_time(moment: Moment) -> List<Word> {
 }
 
 fn spoken_warning(fix: Fix, now: Moment, max_age: AgeLimit) -> List<Word> {
+  claim result == warning_words(fix, now, max_age)
   claim digits_spoken(result) == warning_digits(fix, now, max_age)
   claim has_right_warning(result, fix, now, max_age)
   claim not result.any(
@@ -75,6 +81,7 @@ fn spoken_warning(fix: Fix, now: Moment, max_age: AgeLimit) -> List<Word> {
 // The age is rounded up, so that a fix never sounds fresher than it is.
 fn spoken_age(age: Duration) -> List<Word> {
   require age > 0s
+  claim result == age_words(spoken_minutes(age))
 
   total_minutes = age.micros().ceil_div(60_000_000)
   hours = total_minutes / 60
@@ -88,14 +95,36 @@ fn spoken_age(age: Duration) -> List<Word> {
   words + number(minutes) + [:plain(if minutes == 1 { "minute old" } else { "minutes old" })]
 }
 
+// Whoever hears the warning, units and all, never takes an old fix for a fresher one.
+pub proof fn never_sounds_fresher(fix: Fix, now: Moment, max_age: AgeLimit) {
+  spec age = (now - fix.taken_at).micros()
+  spec heard = minutes_heard(warning_words(fix, now, max_age)) * 60_000_000
+
+  claim if age > max_age.micros() or age >= 24h.micros() { age <= heard < age + 60_000_000 }
+
+  if is_old(fix, now, max_age) { age_is_heard(spoken_minutes(now - fix.taken_at)) }
+}
+
 // The claims are written in terms of these definitions.
+
+// The length of time that a listener adds up from each number and the unit after it.
+spec fn minutes_heard(words: [Word]) -> Int {
+  last = words.last() else return 0
+  before = words[..words.size - 1]
+  minutes_heard(before) + match last {
+    :plain("hour") | :plain("hours") => last_number_heard(before) * 60
+    :plain("minute old") | :plain("minutes old") => last_number_heard(before)
+    else => 0
+  }
+}
 
 pub spec fn is_fresh(fix: Fix, now: Moment, max_age: Duration) -> Bool {
   now.micros() - max_age.micros() <= fix.taken_at.micros() <= now.micros() + max_age.micros()
 }
 
 pub spec fn is_reading_of(words: [Word], fix: Fix, now: Moment, max_age: Duration) -> Bool {
-  (position_words(fix.position) + time_words(fix.taken_at)).is_prefix_of(words)
+  words
+      == position_words(fix.position) + time_words(fix.taken_at) + warning_words(fix, now, max_age)
     and digits_spoken(words)
       == position_digits(fix.position)
         + time_digits(fix.taken_at)
@@ -112,6 +141,26 @@ spec fn has_right_warning(words: [Word], fix: Fix, now: Moment, max_age: Duratio
 
 spec fn is_old(fix: Fix, now: Moment, max_age: Duration) -> Bool {
   now - fix.taken_at > max_age or now - fix.taken_at >= 24h
+}
+
+spec fn warning_words(fix: Fix, now: Moment, max_age: Duration) -> [Word] {
+  if fix.taken_at - now > max_age {
+    [Word.attached(","), :plain("warning, the age of this fix is unknown")]
+  } else if is_old(fix, now, max_age) {
+    age_words(spoken_minutes(now - fix.taken_at))
+  } else {
+    []
+  }
+}
+
+spec fn age_words(minutes: Int) -> [Word] {
+  [Word.attached(","), :plain("warning, this fix is")]
+    + (if minutes >= 60 { amount_words(minutes / 60, :plain("hour"), :plain("hours")) } else { [] })
+    + amount_words(minutes % 60, :plain("minute old"), :plain("minutes old"))
+}
+
+spec fn amount_words(amount: Int, singular: Word, plural: Word) -> [Word] {
+  digit_words(amount, 1) + [if amount == 1 { singular } else { plural }]
 }
 
 spec fn warning_digits(fix: Fix, now: Moment, max_age: Duration) -> [Int] {

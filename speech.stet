@@ -66,6 +66,12 @@ pub spec fn digit_words(value: Int, width: Int) -> [Word] {
   before + [Word.digit(value.floor_mod(10))]
 }
 
+// The number that a listener writes down from the digits that the words end with.
+pub spec fn last_number_heard(words: [Word]) -> Int {
+  some(:digit(digit)) = words.last() else return 0
+  last_number_heard(words[..words.size - 1]) * 10 + digit
+}
+
 pub spec fn has_no_numeral(text: [u8]) -> Bool {
   every byte in text { not '0' <= byte <= '9' }
 }
@@ -95,6 +101,16 @@ pub spec fn printed(word: Word) -> [u8] {
     :plain(letters) => " " + letters
     :attached(letters) => letters
   }
+}
+
+// A listener gets back the number that was read, unless it runs on from another one.
+pub proof fn number_is_heard(before: [Word], value: Int, width: Int) {
+  require value >= 0, last_number_heard(before) == 0
+  decreases value + max(width, 0)
+
+  claim last_number_heard(before + digit_words(value, width)) == value
+
+  if value >= 10 or width > 1 { number_is_heard(before, value / 10, width - 1) }
 }
 
 proof fn has_a_word_for_each_numeral(value: Int, width: Int) {

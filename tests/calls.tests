@@ -123,6 +123,8 @@ test "a stale fix that's let through says its age, digit by digit" {
   expect warning_at(25m, 10m) == ", warning, this fix is two five minutes old"
   expect warning_at(1h, 10m) == ", warning, this fix is one hour zero minutes old"
   expect warning_at(120h + 1m, 10m) == ", warning, this fix is one two zero hours one minute old"
+  expect warning_at(8760h, 10m)
+    == ", warning, this fix is eight seven six zero hours zero minutes old"
 }
 
 test "an age is rounded up" {
