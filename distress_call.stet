@@ -32,6 +32,16 @@ pub type Part = scripts.Part
 pub fn script(call: Call, now: Moment, max_fix_age: AgeLimit) -> Script fails Refusal uses nothing {
   claim fails == (call.fix is some(fix) and not fixes.is_fresh(fix, now, max_fix_age))
   claim if succeeds { calls.says_every_part(result.lines, call, now, max_fix_age) }
+  claim if fails :stale_fix(age) {
+    call.fix is some(fix) and age == now - fix.taken_at and age > max_fix_age
+  }
+
+  claim if fails :future_fix(lead) {
+    call.fix is some(fix) and lead == fix.taken_at - now and lead > max_fix_age
+  }
+
+  claim never panics
+  claim terminates
 
   if call.fix is some(fix) and fixes.refusal(fix, now, max_fix_age) is some(reason) { fail reason }
   calls.compose(call, now, max_fix_age)
@@ -46,6 +56,8 @@ pub restricted fn script_allowing_stale_fix(
 ) -> Script uses nothing {
   weakens "The position may be out of date, so rescuers may search where the vessel no longer is."
   claim calls.says_every_part(result.lines, call, now, max_fix_age)
+  claim never panics
+  claim terminates
 
   calls.compose(call, now, max_fix_age)
 }

@@ -45,6 +45,8 @@ pub fn Script.text(self) -> Text {
   claim result == @lines.map(line => line.text()).join("\n")
   claim result.starts_with("MAYDAY, MAYDAY, MAYDAY")
   claim has_no_numeral(result)
+  claim never panics
+  claim terminates
 
   @lines.map(line => line.text()).join("\n")
 }
