@@ -15,7 +15,7 @@
 7. Nothing but the time of its fix gets a call refused.
 
 ## Other rules that a user would notice
-- Text with nothing but spaces, punctuation and symbols, such as "?", counts as missing.
+- Text with nothing but spaces, punctuation, symbols and accents, such as "?", counts as missing.
 - In typed text, line breaks and control characters become spaces, and invisible characters are dropped.
 - The digits of every script are read in English, so ٣ is "three".
 - A mark between two digits is named: "decimal", "comma", "colon", "slash" or "dash". A number can start with "minus" or "decimal". Two numbers with only a space between them get a pause, so "2 15" is "two, one five".

@@ -6,12 +6,11 @@ import ./speech { Digit, Word, digits_spoken, has_no_numeral, is_speakable }
 // Typed text that has something to say. It's on one line, with single spaces between its words.
 pub type Phrase { pub readonly chars: List<Char> }
 
-// Returns none if the text has nothing but spaces, punctuation and symbols, as "" and "?" do.
+// Returns none if the text has nothing but spaces, punctuation, symbols and accents, as "" and "?"
+// do.
 pub fn Phrase.of(text: Str) -> Phrase? {
   claim (result is none) == is_blank(text)
   claim if result is some(phrase) { digits_among(phrase.chars) == digits_written(text) }
-
-  // These two don't depend on is_readable, which the code shares with is_blank.
   claim if text.is_empty() { result is none }
   claim if result is none { digits_written(text).is_empty() }
 
@@ -110,12 +109,24 @@ type Kind = digit(Digit) | letter | mark | gap | invisible
 // A line break is only a gap, so that typed text can't pass itself off as another part of the call.
 fn kind_of(c: Char) -> Kind {
   if digit_value(c) is some(digit) { return :digit(digit) }
-  if c.is_space() or unicode.category(c) is :control { return :gap }
   if unicode.is_default_ignorable(c) { return :invisible }
-  if unicode.is_punctuation_or_symbol(c) { :mark } else { :letter }
+
+  match unicode.category(c) {
+    :space_separator | :line_separator | :paragraph_separator | :control => :gap
+    // These include accents, which say nothing without a letter.
+    :nonspacing_mark | :spacing_mark | :enclosing_mark | :format => :mark
+    :connector_punctuation | :dash_punctuation | :open_punctuation | :close_punctuation => :mark
+    :initial_punctuation | :final_punctuation | :other_punctuation => :mark
+    :math_symbol | :currency_symbol | :modifier_symbol | :other_symbol | :surrogate => :mark
+    else => :letter
+  }
 }
 
-fn is_readable(c: Char) -> Bool { kind_of(c) is :digit(_) | :letter }
+fn is_readable(c: Char) -> Bool {
+  claim result == says_something(c)
+
+  kind_of(c) is :digit(_) | :letter
+}
 
 // Phones and plotters may be set to type the digits of another script, such as ٣ or ３.
 pub fn digit_value(c: Char) -> Digit? {
@@ -128,7 +139,17 @@ pub fn digit_value(c: Char) -> Digit? {
 
 // The claims are written in terms of these definitions.
 
-pub spec fn is_blank(text: Str) -> Bool { not text.chars.remaining().any(c => is_readable(c)) }
+pub spec fn is_blank(text: Str) -> Bool { not text.chars.remaining().any(c => says_something(c)) }
+
+// A letter or a number in any script. One that Unicode doesn't know yet gets the benefit of the
+// doubt.
+spec fn says_something(c: Char) -> Bool {
+  unicode.digit_value(c) is not none
+    or not unicode.is_default_ignorable(c)
+      and unicode.category(c) is :uppercase_letter | :lowercase_letter | :titlecase_letter
+        | :modifier_letter | :other_letter | :decimal_number | :letter_number | :other_number
+        | :private_use | :unassigned
+}
 
 pub spec fn digits_written(text: Str) -> [Int] { digits_among(text.chars.remaining()) }
 

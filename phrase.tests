@@ -45,3 +45,12 @@ test "line breaks, controls and invisible characters don't reach the script" {
 test "text with nothing to say is no phrase" {
   expect spoken(each("", " ", "\n\t", "\u{a0}\u{200b}", "?", "--", "\u{3164}")) is none
 }
+
+test "an accent or a format character on its own is no phrase" {
+  expect spoken(each("\u{301}", "\u{301} \u{302}", "#\u{fe0f}\u{20e3}", "\u{fff9}")) is none
+}
+
+test "text in any script is a phrase" {
+  text = each("Аврора", "Αργώ", "海王丸", "نور", "सागर", "E\u{301}", "Ⅻ", "½")
+  expect spoken(text) == text
+}

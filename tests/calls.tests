@@ -45,7 +45,7 @@ test "a full call" {
 }
 
 test "every missing part gets a note" {
-  blank = each("", " \n", "?")
+  blank = each("", " \n", "?", "\u{301}")
   call = Call { name: blank, spell_name: true, call_sign: blank, nature: blank, help_wanted: blank }
   expect text_of(call) == """
     MAYDAY, MAYDAY, MAYDAY
