@@ -10,6 +10,7 @@ pub type Phrase { pub readonly chars: List<Char> }
 // do.
 pub fn Phrase.of(text: Str) -> Phrase? {
   claim (result is none) == is_blank(text)
+  claim if result is some(phrase) { phrase.chars == tidied(text.chars.remaining()) }
   claim if result is some(phrase) { digits_among(phrase.chars) == digits_written(text) }
   claim if text.is_empty() { result is none }
   claim if result is none { digits_written(text).is_empty() }
@@ -20,6 +21,8 @@ pub fn Phrase.of(text: Str) -> Phrase? {
   var chars = List<Char>(), needs_space = false
   for at, c in typed {
     invariant digits_among(chars) == digits_among(typed[..at])
+    invariant chars == tidied(typed[..at])
+    invariant needs_space == (ends_in_gap(typed[..at]) and not chars.is_empty())
 
     match kind_of(c) {
       :invisible => {}
@@ -149,6 +152,33 @@ spec fn says_something(c: Char) -> Bool {
       and unicode.category(c) is :uppercase_letter | :lowercase_letter | :titlecase_letter
         | :modifier_letter | :other_letter | :decimal_number | :letter_number | :other_number
         | :private_use | :unassigned
+}
+
+// Typed text without its invisible characters, and with one space for each gap between its words.
+pub spec fn tidied(typed: [Char]) -> [Char] {
+  claim result.filter(c => c != ' ') == typed.filter(c => is_visible(c))
+
+  last = typed.last() else return []
+  rest = typed[..typed.size - 1]
+  before = tidied(rest)
+  if not is_visible(last) { return before }
+  before + if ends_in_gap(rest) and not before.is_empty() { [' ', last] } else { [last] }
+}
+
+spec fn ends_in_gap(typed: [Char]) -> Bool {
+  last = typed.last() else return false
+  if is_invisible(last) { ends_in_gap(typed[..typed.size - 1]) } else { not is_visible(last) }
+}
+
+spec fn is_visible(c: Char) -> Bool {
+  unicode.digit_value(c) is not none
+    or not is_invisible(c)
+      and unicode.category(c) is not :space_separator | :line_separator | :paragraph_separator
+        | :control
+}
+
+spec fn is_invisible(c: Char) -> Bool {
+  unicode.is_default_ignorable(c) and unicode.digit_value(c) is none
 }
 
 pub spec fn digits_written(text: Str) -> [Int] { digits_among(text.chars.remaining()) }
