@@ -64,19 +64,24 @@ pub fn Phrase.spoken(self) -> List<Word> {
 fn Phrase.name_in_number(self, at: Size) -> Word? {
   require at < @chars.size
 
-  c = @chars[at]
-  leads_to_fraction = is_dash(c) and @chars.get(at + 1) == '.' and @has_digit_at(at + 2)
-  if not (@has_digit_at(at + 1) or leads_to_fraction) { return none }
+  c = plain_mark(@chars[at])
+  leads_to_number = match c {
+    ' ' => @has_unsigned_number_at(at + 1) or @has_negative_number_at(at + 1)
+    '-' => @has_unsigned_number_at(at + 1)
+    else => @has_digit_at(at + 1)
+  }
+
+  if not leads_to_number { return none }
 
   place: Place = if @has_digit_at(at - 1) {
     :after_digit
-  } else if at == 0 or @chars[at - 1] is ' ' | '(' or is_dash(@chars[at - 1]) {
+  } else if at == 0 or can_lead_number(@chars[at - 1]) {
     :at_start
   } else {
     :after_other
   }
 
-  name_before_digit(if is_dash(c) { '-' } else { c }, place)
+  name_before_digit(c, place)
 }
 
 type Place = after_digit | at_start | after_other
@@ -99,12 +104,40 @@ fn Phrase.starts_word(self, at: Size) -> Bool {
   @has_digit_at(at - 1) and not is_closing_mark(@chars[at])
 }
 
-fn is_dash(c: Char) -> Bool { c == '−' or unicode.category(c) is :dash_punctuation }
+// Keyboards that type another script's digits type its marks too.
+fn plain_mark(c: Char) -> Char {
+  match c {
+    '．' | '٫' => '.'
+    '，' | '٬' => ','
+    '：' => ':'
+    '\u{ff0f}' => '/'
+    else => if c == '−' or unicode.category(c) is :dash_punctuation { '-' } else { c }
+  }
+}
+
+// After any other character, a dash or a point is more likely to be punctuation, as in F-16 or
+// No.5.
+fn can_lead_number(c: Char) -> Bool {
+  plain_mark(c) is ' ' | '-' | ',' | ';' | ':' | '/'
+    or unicode.category(c) is :open_punctuation | :initial_punctuation | :math_symbol
+}
 
 fn is_closing_mark(c: Char) -> Bool { c is ',' | '.' | ';' | ':' | '!' | '?' | ')' }
 
 fn Phrase.has_digit_at(self, at: Int) -> Bool {
   @chars.get(at) is some(c) and digit_value(c) is not none
+}
+
+fn Phrase.has_mark_at(self, at: Int, mark: Char) -> Bool {
+  @chars.get(at) is some(c) and plain_mark(c) == mark
+}
+
+fn Phrase.has_unsigned_number_at(self, at: Int) -> Bool {
+  @has_digit_at(at) or (@has_mark_at(at, '.') and @has_digit_at(at + 1))
+}
+
+fn Phrase.has_negative_number_at(self, at: Int) -> Bool {
+  @has_mark_at(at, '-') and @has_unsigned_number_at(at + 1)
 }
 
 type Kind = digit(Digit) | letter | mark | gap | invisible
