@@ -1,7 +1,8 @@
 // What's known of a distress, and the line that each part of it becomes.
 
 import ./fix { AgeLimit, Fix, is_reading_of }
-import ./phrase { Phrase, digits_written, is_blank }
+import ./phrase { Phrase }
+import ./phrase_rules { digits_written, is_blank }
 import ./script { Line, Part, Script }
 import ./speech { Word, digit_words, digits_of, digits_spoken, number }
 import ./spelling { spelled }

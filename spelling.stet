@@ -1,7 +1,8 @@
 // Spells a phrase in the radio alphabet.
 
 import unicode
-import ./phrase { Phrase, digit_value, digits_among }
+import ./phrase { Phrase, digit_value }
+import ./phrase_rules { digits_among }
 import ./speech { Word, digits_spoken, is_speakable }
 
 // Alfa and Juliett are the official spellings.
