@@ -2,10 +2,10 @@
 
 import ./fix { AgeLimit, Fix, is_reading_of }
 import ./phrase { Phrase }
-import ./phrase_rules { digits_written, is_blank }
+import ./phrase_rules { digits_written, is_blank, reading, tidied }
 import ./script { Line, Part, Script }
 import ./speech { Word, digit_words, digits_of, digits_spoken, number }
-import ./spelling { spelled }
+import ./spelling { is_spelling_of, spelled, spelling_is_never_silent }
 
 // Any part may be left out, since a call with a gap in it is better than no call.
 pub data Call {
@@ -40,6 +40,8 @@ fn name_line(name: Str, spell: Bool) -> Line {
   typed = Phrase.of(name) else return Line(:name, [:plain("a vessel, name not given")])
   once = typed.spoken()
   var words = once + [:attached(",")] + once + [:attached(",")] + once
+  spec digits = digits_written(name)
+  prove digits_spoken(words) == digits + digits + digits
   if spell {
     words += [Word.attached(","), :plain("I spell:")] + spelled(typed)
   }
@@ -48,10 +50,12 @@ fn name_line(name: Str, spell: Bool) -> Line {
 }
 
 fn call_sign_line(call_sign: Str) -> Line {
-  claim result.part is :call_sign and says_text(result.words, call_sign)
+  claim result.part is :call_sign and says_call_sign(result.words, call_sign)
 
   typed = Phrase.of(call_sign) else return missing(:call_sign)
-  Line(:call_sign, spelled(typed))
+  words = spelled(typed)
+  proof spelling_is_never_silent(words, typed.chars)
+  Line(:call_sign, words)
 }
 
 fn position_line(given: Fix?, now: Moment, max_age: AgeLimit) -> Line {
@@ -79,12 +83,12 @@ fn missing(part: Part) -> Line { Line(part, [:plain("not given")]) }
 
 // The claims are written in terms of these definitions.
 
-// Whether each part has exactly its own digits, in order, or else a note that it's missing.
+// Whether each part has exactly its own words, in order, or else a note that it's missing.
 pub spec fn says_every_part(lines: [Line], call: Call, now: Moment, max_age: Duration) -> Bool {
   lines.size == 8
     and lines[0].words.is_empty()
     and says_name(lines[1].words, call.name, call.spell_name)
-    and says_text(lines[2].words, call.call_sign)
+    and says_call_sign(lines[2].words, call.call_sign)
     and says_fix(lines[3].words, call.fix, now, max_age)
     and says_text(lines[4].words, call.nature)
     and says_count(lines[5].words, call.persons_aboard)
@@ -95,11 +99,29 @@ pub spec fn says_every_part(lines: [Line], call: Call, now: Moment, max_age: Dur
 spec fn says_name(words: [Word], name: Str, spell: Bool) -> Bool {
   if is_blank(name) { return words == [:plain("a vessel, name not given")] }
   digits = digits_written(name)
-  digits_spoken(words) == digits + digits + digits + if spell { digits } else { [] }
+  chars = tidied(name.chars.remaining())
+  once = reading(chars)
+  thrice = once + [Word.attached(",")] + once + [Word.attached(",")] + once
+  before_spelling = thrice + [Word.attached(","), :plain("I spell:")]
+  says_words = if spell {
+    before_spelling.is_prefix_of(words) and is_spelling_of(words[before_spelling.size..], chars)
+  } else {
+    words == thrice
+  }
+
+  says_words and digits_spoken(words) == digits + digits + digits + if spell { digits } else { [] }
 }
 
 spec fn says_text(words: [Word], text: Str) -> Bool {
-  if is_blank(text) { is_note(words) } else { digits_spoken(words) == digits_written(text) }
+  if is_blank(text) { return is_note(words) }
+  words == reading(tidied(text.chars.remaining())) and digits_spoken(words) == digits_written(text)
+}
+
+spec fn says_call_sign(words: [Word], text: Str) -> Bool {
+  if is_blank(text) { return is_note(words) }
+  not words.is_empty()
+    and is_spelling_of(words, tidied(text.chars.remaining()))
+    and digits_spoken(words) == digits_written(text)
 }
 
 spec fn says_fix(words: [Word], given: Fix?, now: Moment, max_age: Duration) -> Bool {

@@ -2,7 +2,8 @@
 
 import unicode
 import ./phrase_rules {
-  digits_among, digits_written, ends_in_gap, is_blank, says_something, tidied,
+  digits_among, digits_written, ends_in_gap, is_blank, mark_reading, reading, reading_up_to,
+  says_something, tidied,
 }
 import ./speech { Digit, Word, digits_spoken, has_no_numeral, is_speakable }
 
@@ -15,6 +16,7 @@ pub fn Phrase.of(text: Str) -> Phrase? {
   claim (result is none) == is_blank(text)
   claim if result is some(phrase) { phrase.chars == tidied(text.chars.remaining()) }
   claim if result is some(phrase) { digits_among(phrase.chars) == digits_written(text) }
+  claim if result is some(phrase) { phrase.chars.any(c => says_something(c)) }
   claim if text.is_empty() { result is none }
   claim if result is none { digits_written(text).is_empty() }
 
@@ -43,12 +45,14 @@ pub fn Phrase.of(text: Str) -> Phrase? {
 
 // Reads the phrase as it's written, except that its numbers are read digit by digit.
 pub fn Phrase.spoken(self) -> List<Word> {
+  claim result == reading(@chars)
   claim digits_spoken(result) == digits_among(@chars)
   claim is_speakable(result)
 
   var words = List<Word>()
   for at, c in @chars {
     invariant digits_spoken(words) == digits_among(@chars[..at]) and is_speakable(words)
+    invariant words == reading_up_to(@chars, at)
 
     if digit_value(c) is some(digit) {
       words.push(:digit(digit))
@@ -66,6 +70,7 @@ pub fn Phrase.spoken(self) -> List<Word> {
 // passed over these would say "one five" for 1.5, 1-5 and 15 alike.
 fn Phrase.name_in_number(self, at: Size) -> Word? {
   require at < @chars.size
+  claim result == mark_reading(@chars, at)
 
   c = plain_mark(@chars[at])
   leads_to_number = match c {

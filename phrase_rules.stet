@@ -1,8 +1,28 @@
 // The rules for typed text, which the claims are written in terms of. They call none of the code
 // that they check, so that one slip can't change both.
 
+part proofs/phrase_rules
+
 import unicode
 import ./speech { Word }
+
+// However long the text is, and whatever its script, its letters are all said, in order.
+pub proof fn no_letter_is_lost(typed: [Char]) {
+  claim letters_spoken(reading(tidied(typed))) == typed.filter(c => is_letter(c))
+
+  tidying_keeps_letters(typed)
+  reading_keeps_letters(tidied(typed), tidied(typed).size)
+}
+
+// Typed text has a word for each letter, and any longer word is the name of a mark.
+spec fn letters_spoken(words: [Word]) -> [Char] { words.flat_map(word => letter_in(word)) }
+
+spec fn letter_in(word: Word) -> [Char] {
+  :plain(text) | :attached(text) = word else return []
+  if text.chars.remaining() is [c] and is_letter(c) { [c] } else { [] }
+}
+
+spec fn is_letter(c: Char) -> Bool { says_something(c) and unicode.digit_value(c) is none }
 
 pub spec fn is_blank(text: Str) -> Bool { not text.chars.remaining().any(c => says_something(c)) }
 
@@ -48,3 +68,80 @@ pub spec fn digits_written(text: Str) -> [Int] { digits_among(text.chars.remaini
 pub spec fn digits_among(chars: [Char]) -> [Int] {
   chars.flat_map(c => if unicode.digit_value(c) is some(digit) { [digit] } else { [] })
 }
+
+// What's said for tidied text, which is at most one word for each character.
+pub spec fn reading(chars: [Char]) -> [Word] {
+  opaque
+
+  reading_up_to(chars, chars.size)
+}
+
+pub spec fn reading_up_to(chars: [Char], end: Int) -> [Word] {
+  if not (0 < end <= chars.size) { return [] }
+  reading_up_to(chars, end - 1) + reading_at(chars, end - 1)
+}
+
+spec fn reading_at(chars: [Char], at: Int) -> [Word] {
+  c = chars.get(at) else return []
+  if unicode.digit_value(c) is some(digit) { return [Word.digit(digit)] }
+  if mark_reading(chars, at) is some(word) { return [word] }
+  if c == ' ' { return [] }
+
+  is_joined = at > 0
+    and chars[at - 1] != ' '
+    and (not is_digit_at(chars, at - 1) or c is ',' | '.' | ';' | ':' | '!' | '?' | ')')
+  [if is_joined { Word.attached("{c}") } else { :plain("{c}") }]
+}
+
+// What's said for a mark that's part of a number, or for the space between two numbers.
+pub spec fn mark_reading(chars: [Char], at: Int) -> Word? {
+  c = chars.get(at) else return none
+  if is_digit_at(chars, at - 1) {
+    if c == ' ' and (is_unsigned_at(chars, at + 1) or is_negative_at(chars, at + 1)) {
+      return :attached(",")
+    }
+
+    if is_negative_at(chars, at) { return :plain("dash") }
+    if is_fraction_at(chars, at) { return :plain("decimal") }
+    if is_digit_at(chars, at + 1) {
+      if is_comma(c) { return :plain("comma") }
+      if is_colon(c) { return :plain("colon") }
+      if is_slash(c) { return :plain("slash") }
+    }
+  } else if at == 0 or may_precede_number(chars[at - 1]) {
+    if is_negative_at(chars, at) { return :plain("minus") }
+    if is_fraction_at(chars, at) { return :plain("decimal") }
+  }
+
+  none
+}
+
+spec fn is_negative_at(chars: [Char], at: Int) -> Bool {
+  chars.get(at) is some(c) and is_dash(c) and is_unsigned_at(chars, at + 1)
+}
+
+spec fn is_unsigned_at(chars: [Char], at: Int) -> Bool {
+  is_digit_at(chars, at) or is_fraction_at(chars, at)
+}
+
+spec fn is_fraction_at(chars: [Char], at: Int) -> Bool {
+  chars.get(at) is some('.' | '．' | '٫') and is_digit_at(chars, at + 1)
+}
+
+spec fn is_digit_at(chars: [Char], at: Int) -> Bool {
+  chars.get(at) is some(c) and unicode.digit_value(c) is not none
+}
+
+spec fn may_precede_number(c: Char) -> Bool {
+  c is ' ' | ';'
+    or is_dash(c)
+    or is_comma(c)
+    or is_colon(c)
+    or is_slash(c)
+    or unicode.category(c) is :open_punctuation | :initial_punctuation | :math_symbol
+}
+
+spec fn is_dash(c: Char) -> Bool { c == '−' or unicode.category(c) is :dash_punctuation }
+spec fn is_comma(c: Char) -> Bool { c is ',' | '，' | '٬' }
+spec fn is_colon(c: Char) -> Bool { c is ':' | '：' }
+spec fn is_slash(c: Char) -> Bool { c is '/' | '\u{ff0f}' }

@@ -20,9 +20,11 @@ test "common marks are named" {
 
 test "an accent doesn't change a letter's code word, however it was typed" {
   expect spelling(each("Éa", "E\u{301}a")) == "Echo Alfa"
+  expect spelling("ÅçÑöŠüŽệ") == "Alfa Charlie November Oscar Sierra Uniform Zulu Echo"
 }
 
 test "a character with no code word is kept" {
   expect spelling("Røst") == "Romeo ø Sierra Tango"
   expect spelling("海+1") == "海 + one"
+  expect spelling("Ая") == "А я"
 }

@@ -64,6 +64,12 @@ test "the name is spelled when that's asked for" {
     == "This is Jo two one, Jo two one, Jo two one, I spell: Juliett Oscar, two one"
 }
 
+test "long text is never cut short" {
+  call = Call { nature: "fire on deck 12, ".repeat(500) + "sinking" }
+  expect line_of(call, :nature)
+    == "Nature of distress: {"fire on deck one two, ".repeat(500)}sinking"
+}
+
 test "nobody aboard isn't the same as not knowing" {
   expect line_of(Call { persons_aboard: 0 }, :persons) == "Persons aboard: zero"
 }

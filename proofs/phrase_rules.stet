@@ -1,0 +1,33 @@
+// Lemmas for the proof that no typed letter is lost.
+
+part of phrase_rules
+
+proof fn tidying_keeps_letters(typed: [Char]) {
+  claim tidied(typed).filter(c => is_letter(c)) == typed.filter(c => is_letter(c))
+
+  if typed.size > 0 { tidying_keeps_letters(typed[..typed.size - 1]) }
+}
+
+proof fn reading_keeps_letters(chars: [Char], end: Int) {
+  require 0 <= end <= chars.size
+  decreases end
+
+  claim letters_spoken(reading_up_to(chars, end)) == chars[..end].filter(c => is_letter(c))
+
+  if end > 0 {
+    reading_keeps_letters(chars, end - 1)
+    letter_is_read(chars, end - 1)
+  }
+}
+
+proof fn letter_is_read(chars: [Char], at: Int) {
+  require 0 <= at < chars.size
+
+  spec c = chars[at]
+
+  claim letters_spoken(reading_at(chars, at)) == if is_letter(c) { [c] } else { [] }
+
+  prove "{c}".chars.remaining() == [c]
+  prove if mark_reading(chars, at) is not none { not is_letter(c) }
+  prove if mark_reading(chars, at) is some(word) { letter_in(word).is_empty() }
+}
