@@ -123,8 +123,5 @@ proof fn has_a_word_for_each_numeral(value: Int, width: Int) {
   claim words.size == numerals.size
   claim every at, word in words { word is :digit(digit) and digit == Int(numerals[at]) - '0' }
 
-  if value >= 10 or width > 1 {
-    has_a_word_for_each_numeral(value / 10, width - 1)
-    prove numerals == zero_padded(value / 10, width - 1) + [u8(value % 10 + '0')]
-  }
+  if value >= 10 or width > 1 { has_a_word_for_each_numeral(value / 10, width - 1) }
 }

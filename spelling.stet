@@ -85,6 +85,7 @@ pub proof fn spelling_is_never_silent(words: [Word], chars: [Char]) {
 
   c = chars[chars.size - 1]
   if c is '\u{300}'..='\u{36f}' {
+    // An accent says nothing, so the character that does is further back.
     prove not says_something(c)
     spelling_is_never_silent(words, chars[..chars.size - 1])
   }
