@@ -8,14 +8,16 @@
 ## Rules that must always hold
 1. Every digit of every number is spoken, in order, as its own word. No number is read as a whole.
 2. The parts always come in the same order, and the call opens with MAYDAY three times.
-3. A part that I left out gets a spoken note. It's never skipped in silence.
+3. A part that I left out gets a spoken note. It's never skipped in silence, and a part that I gave is never taken for a missing one.
 4. A position is never spoken without its hemisphere words, or with the wrong ones.
 5. A fix that's older than my limit is refused, unless I use the marked option, which I can ban.
 6. A stale fix that's let through says its age, and never sounds fresher than it is.
 7. Nothing but the time of its fix gets a call refused.
+8. No word that I typed is lost or cut short.
+9. A position is always on the earth.
 
 ## Other rules that a user would notice
-- Text with nothing but spaces, punctuation, symbols and accents, such as "?", counts as missing.
+- Text with no letter or number in it, such as "?" or an accent on its own, counts as missing. A character that Unicode doesn't define counts as a letter.
 - In typed text, line breaks and control characters become spaces, and invisible characters are dropped.
 - The digits of every script are read in English, so ٣ is "three".
 - Five marks are named when they're between two digits: "decimal", "comma", "colon", "slash" and "dash". That includes their full-width forms, and the Arabic point and thousands mark. Any other mark is kept as it was written.
