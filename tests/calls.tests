@@ -79,6 +79,15 @@ test "a round count isn't also read as a whole" {
   expect line_of(Call { persons_aboard: 3000 }, :persons) == "Persons aboard: three zero zero zero"
 }
 
+test "a number that's typed as one character is read digit by digit" {
+  expect line_of(Call { nature: "⑫ in the water" }, :nature)
+    == "Nature of distress: one two in the water"
+  expect line_of(Call { nature: "1½ m of water" }, :nature)
+    == "Nature of distress: one, one slash two m of water"
+  expect line_of(Call { call_sign: "MK⓬" }, :call_sign) == "Call sign Mike Kilo one two"
+  expect line_of(Call { name: "🔟" }, :name) == "This is one zero, one zero, one zero"
+}
+
 test "typed text can't add a line, or leave a numeral to be read whole" (call: Call) {
   text = text_of(call)
   expect text.lines().size == 8
