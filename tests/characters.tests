@@ -1,0 +1,65 @@
+// Generated text seldom has a rare character, so these tests try every character of a kind.
+import distress_call { Call, script }
+import unicode
+
+fn assigned_chars() -> List<Char> {
+  var chars = List<Char>()
+  for code in 0..0x11_0000 {
+    if Char.of(u32(code)) is some(c) and unicode.category(c) is not :unassigned | :private_use {
+      chars.push(c)
+    }
+  }
+
+  chars
+}
+
+// The script of a call that has this text in every part that takes text.
+fn said(text: Str) -> Text {
+  call = Call { name: text, spell_name: true, call_sign: text, nature: text, help_wanted: text }
+  script(call, Moment.epoch(), 0s).text()
+}
+
+// Each character that stands for digits, and what would be typed for it on a plain keyboard.
+fn numerals() -> List<(Char, Text)> {
+  var pairs = List<(Char, Text)>()
+  for c in assigned_chars() {
+    plain = unicode.nfkd("{c}").replace("\u{2044}", "/")
+    if not unicode.is_digit(c) and plain.bytes.any(byte => byte.is_digit()) {
+      pairs.push((c, plain))
+    }
+  }
+
+  // Unicode gives these no plain form, so each row is counted from its first number.
+  for (row, first, step) in [
+    ("⓿❶❷❸❹❺❻❼❽❾❿⓫⓬⓭⓮⓯⓰⓱⓲⓳⓴", 0, 1),
+    ("🄋➀➁➂➃➄➅➆➇➈➉", 0, 1),
+    ("🄌➊➋➌➍➎➏➐➑➒➓", 0, 1),
+    ("⓵⓶⓷⓸⓹⓺⓻⓼⓽⓾", 1, 1),
+    ("㉈㉉㉊㉋㉌㉍㉎㉏", 10, 10),
+    ("🔟", 10, 1),
+  ] {
+    for at, c in row.char_list() { pairs.push((c, "{first + at * step}")) }
+  }
+
+  pairs
+}
+
+test "a character that stands for digits is said as those digits would be" {
+  set_time_limit(120s)
+
+  for (c, plain) in numerals() {
+    expect said("{c}") == said(plain)
+    expect said("deck {c}, -{c}m") == said("deck {plain}, -{plain}m")
+  }
+}
+
+test "it never runs into the number beside it, even across an invisible character" {
+  set_time_limit(120s)
+
+  for (c, plain) in numerals() {
+    for between in ["", "\u{2064}"] {
+      expect said("7{between}{c}{between}8") == said("7 {plain} 8")
+      expect said("{c}{between}{c}") == said("{plain} {plain}")
+    }
+  }
+}
