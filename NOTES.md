@@ -3,7 +3,7 @@
 ## Open questions about the spec
 - **Which order is "the fixed order"?** The spec doesn't say, so the parts come in the order in which it lists them. The ITU's procedure differs in two ways: it asks for help before it gives the persons aboard, and it says a fourth MAYDAY, with the name and call sign again, before the position. The spec says that the opening word comes three times, so there's no fourth. A trainer who teaches the ITU's form should check this.
 - **What about a fix that's dated in the future?** A receiver and a plotter seldom agree to the second, and that mustn't block a call. So a fix may be ahead of `now` by as much as the age limit. Beyond that a clock is wrong and the fix could be of any age, so it's treated as a stale one is, and its age is spoken as unknown.
-- **Is a number that isn't written in digits a number?** "Twelve", "XII", "½" and "²" are left as they were written, since rewriting words would change names such as Ocean's Eleven or Mix.
+- **Is a number that isn't written in digits a number?** "Twelve", "XII", "十二" and numerals that have no place value, such as the Ethiopic ፲፪, are left as they were written, so a reader may say them whole. Rewriting words would change names such as Ocean's Eleven or Mix.
 
 ## Rules that must always hold
 1. Every digit of every number is spoken, in order, as its own word. No number is read as a whole.
@@ -20,6 +20,7 @@
 - Text with no letter or number in it, such as "?" or an accent on its own, counts as missing. A character that Unicode doesn't define counts as a letter.
 - In typed text, line breaks and control characters become spaces, and invisible characters are dropped.
 - The digits of every script are read in English, so ٣ is "three".
+- A character that stands for digits is read as those digits, so ⑫ is "one two", ½ is "one slash two" and m² is "m two". It's a number of its own, so 1½ is "one, one slash two".
 - Five marks are named when they're between two digits: "decimal", "comma", "colon", "slash" and "dash". That includes their full-width forms, and the Arabic point and thousands mark. Any other mark is kept as it was written.
 - A number can start with "minus" or "decimal" at the start of the text, or after a space, a dash, an opening bracket or curly quote, a math symbol, or one of `, ; : /`. Elsewhere the mark is kept as it was written, as in F-16 and No.5.
 - Two numbers with only a space between them get a pause, so "2 15" is "two, one five", and "2 .5" is "two, decimal five".

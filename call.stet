@@ -2,7 +2,7 @@
 
 import ./fix { AgeLimit, Fix, is_reading_of }
 import ./phrase { Phrase }
-import ./phrase_rules { digits_written, is_blank, reading, tidied }
+import ./phrase_rules { chars_of, digits_written, is_blank, reading, tidied }
 import ./script { Line, Part, Script }
 import ./speech { Word, digit_words, digits_of, digits_spoken, number }
 import ./spelling { is_spelling_of, spelled, spelling_is_never_silent }
@@ -99,7 +99,7 @@ pub spec fn says_every_part(lines: [Line], call: Call, now: Moment, max_age: Dur
 spec fn says_name(words: [Word], name: Str, spell: Bool) -> Bool {
   if is_blank(name) { return words == [:plain("a vessel, name not given")] }
   digits = digits_written(name)
-  chars = tidied(name.chars.remaining())
+  chars = tidied(chars_of(name))
   once = reading(chars)
   thrice = once + [Word.attached(",")] + once + [Word.attached(",")] + once
   before_spelling = thrice + [Word.attached(","), :plain("I spell:")]
@@ -114,13 +114,13 @@ spec fn says_name(words: [Word], name: Str, spell: Bool) -> Bool {
 
 spec fn says_text(words: [Word], text: Str) -> Bool {
   if is_blank(text) { return is_note(words) }
-  words == reading(tidied(text.chars.remaining())) and digits_spoken(words) == digits_written(text)
+  words == reading(tidied(chars_of(text))) and digits_spoken(words) == digits_written(text)
 }
 
 spec fn says_call_sign(words: [Word], text: Str) -> Bool {
   if is_blank(text) { return is_note(words) }
   not words.is_empty()
-    and is_spelling_of(words, tidied(text.chars.remaining()))
+    and is_spelling_of(words, tidied(chars_of(text)))
     and digits_spoken(words) == digits_written(text)
 }
 

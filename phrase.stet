@@ -1,9 +1,10 @@
 // Turns text that a person typed into words that can be read aloud.
 
 import unicode
+import ./numerals
 import ./phrase_rules {
-  digits_among, digits_written, ends_in_gap, is_blank, mark_reading, reading, reading_up_to,
-  says_something, tidied,
+  chars_of, digits_among, digits_written, ends_in_gap, is_blank, mark_reading, reading,
+  reading_up_to, says_something, tidied,
 }
 import ./speech { Digit, Word, digits_spoken, has_no_numeral, is_speakable }
 
@@ -14,13 +15,13 @@ pub type Phrase { pub readonly chars: List<Char> }
 // do.
 pub fn Phrase.of(text: Str) -> Phrase? {
   claim (result is none) == is_blank(text)
-  claim if result is some(phrase) { phrase.chars == tidied(text.chars.remaining()) }
+  claim if result is some(phrase) { phrase.chars == tidied(chars_of(text)) }
   claim if result is some(phrase) { digits_among(phrase.chars) == digits_written(text) }
   claim if result is some(phrase) { phrase.chars.any(c => says_something(c)) }
   claim if text.is_empty() { result is none }
   claim if result is none { digits_written(text).is_empty() }
 
-  typed = text.char_list()
+  typed = numerals.write_out(text.char_list())
   if not typed.any(is_readable) { return none }
 
   var chars = List<Char>(), needs_space = false

@@ -74,6 +74,6 @@ test "an accent or a format character on its own is no phrase" {
 }
 
 test "text in any script is a phrase" {
-  text = each("Аврора", "Αργώ", "海王丸", "نور", "सागर", "E\u{301}", "Ⅻ", "½")
+  text = each("Аврора", "Αργώ", "海王丸", "نور", "सागर", "E\u{301}", "Ⅻ")
   expect spoken(text) == text
 }

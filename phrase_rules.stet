@@ -4,14 +4,25 @@
 part proofs/phrase_rules
 
 import unicode
+import ./numerals { plain_form, written_out }
 import ./speech { Word }
 
 // However long the text is, and whatever its script, its letters are all said, in order.
-pub proof fn no_letter_is_lost(typed: [Char]) {
-  claim letters_spoken(reading(tidied(typed))) == typed.filter(c => is_letter(c))
+pub proof fn no_letter_is_lost(text: Str) {
+  claim letters_spoken(reading(tidied(chars_of(text))))
+    == text.chars.remaining().flat_map(c => plain_form(c)).filter(c => is_letter(c))
 
-  tidying_keeps_letters(typed)
-  reading_keeps_letters(tidied(typed), tidied(typed).size)
+  chars = chars_of(text)
+  writing_out_keeps_letters_and_digits(text.chars.remaining())
+  tidying_keeps_letters(chars)
+  reading_keeps_letters(tidied(chars), tidied(chars).size)
+}
+
+// Nor is a digit lost or added, whether it was typed by itself or in a character such as ½.
+pub proof fn no_digit_is_lost(text: Str) {
+  claim digits_written(text) == digits_among(text.chars.remaining().flat_map(c => plain_form(c)))
+
+  writing_out_keeps_letters_and_digits(text.chars.remaining())
 }
 
 // Typed text has a word for each letter, and any longer word is the name of a mark.
@@ -24,7 +35,10 @@ spec fn letter_in(word: Word) -> [Char] {
 
 spec fn is_letter(c: Char) -> Bool { says_something(c) and unicode.digit_value(c) is none }
 
-pub spec fn is_blank(text: Str) -> Bool { not text.chars.remaining().any(c => says_something(c)) }
+// Typed text, with any character such as ½ or ⑫ written out in plain digits.
+pub spec fn chars_of(text: Str) -> [Char] { written_out(text.chars.remaining()) }
+
+pub spec fn is_blank(text: Str) -> Bool { not chars_of(text).any(c => says_something(c)) }
 
 // A letter or a number in any script. One that Unicode doesn't know yet gets the benefit of the
 // doubt.
@@ -63,7 +77,7 @@ spec fn is_invisible(c: Char) -> Bool {
   unicode.is_default_ignorable(c) and unicode.digit_value(c) is none
 }
 
-pub spec fn digits_written(text: Str) -> [Int] { digits_among(text.chars.remaining()) }
+pub spec fn digits_written(text: Str) -> [Int] { digits_among(chars_of(text)) }
 
 pub spec fn digits_among(chars: [Char]) -> [Int] {
   chars.flat_map(c => if unicode.digit_value(c) is some(digit) { [digit] } else { [] })

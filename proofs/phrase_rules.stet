@@ -1,6 +1,17 @@
-// Lemmas for the proof that no typed letter is lost.
+// Lemmas for the proof that no typed letter or digit is lost.
 
 part of phrase_rules
+
+proof fn writing_out_keeps_letters_and_digits(typed: [Char]) {
+  spec plain = typed.flat_map(c => plain_form(c))
+
+  claim written_out(typed).filter(c => is_letter(c)) == plain.filter(c => is_letter(c))
+  claim digits_among(written_out(typed)) == digits_among(plain)
+
+  if typed.size > 0 {
+    writing_out_keeps_letters_and_digits(typed[..typed.size - 1])
+  }
+}
 
 proof fn tidying_keeps_letters(typed: [Char]) {
   claim tidied(typed).filter(c => is_letter(c)) == typed.filter(c => is_letter(c))

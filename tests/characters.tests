@@ -63,3 +63,18 @@ test "it never runs into the number beside it, even across an invisible characte
     }
   }
 }
+
+test "any other numeral or symbol is left as it was typed" {
+  set_time_limit(120s)
+
+  rewritten = Set.of(numerals().map(((c, _)) => c))
+  var typed = ""
+  for c in assigned_chars() {
+    if unicode.category(c) is :other_number | :letter_number | :other_symbol
+        and not rewritten.has(c) {
+      typed.push_char(c)
+    }
+  }
+
+  expect said(typed).lines().has("Nature of distress: {typed}")
+}
