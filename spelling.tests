@@ -23,6 +23,12 @@ test "an accent doesn't change a letter's code word, however it was typed" {
   expect spelling("ÅçÑöŠüŽệ") == "Alfa Charlie November Oscar Sierra Uniform Zulu Echo"
 }
 
+test "a full-width letter or a ligature is spelled as its plain letters" {
+  expect spelling("ＪＤ１２") == "Juliett Delta one two"
+  expect spelling("ﬁn") == "Foxtrot India November"
+  expect spelling("Ĳs Ⅱ") == "India Juliett Sierra, India India"
+}
+
 test "a character with no code word is kept" {
   expect spelling("Røst") == "Romeo ø Sierra Tango"
   expect spelling("海+1") == "海 + one"
