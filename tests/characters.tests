@@ -78,3 +78,24 @@ test "any other numeral or symbol is left as it was typed" {
 
   expect said(typed).lines().has("Nature of distress: {typed}")
 }
+
+fn spelled(text: Str) -> Text {
+  script(Call { call_sign: text }, Moment.epoch(), 0s).lines[2].text()
+}
+
+test "every form of the letters A to Z is spelled as those letters, and any other letter is kept" {
+  set_time_limit(120s)
+
+  for c in assigned_chars() {
+    is_letter = unicode.is_letter(c) or unicode.category(c) is :letter_number
+    if not is_letter or unicode.is_default_ignorable(c) { continue }
+
+    var plain = ""
+    for part in unicode.nfkd("{c}").chars {
+      if unicode.category(part) is not :nonspacing_mark { plain.push_char(part) }
+    }
+
+    is_latin = not plain.is_empty() and plain.bytes.all(byte => byte.is_letter())
+    expect spelled("{c}") == if is_latin { spelled(plain) } else { "Call sign {c}" }
+  }
+}
