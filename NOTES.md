@@ -24,7 +24,7 @@
 - Five marks are named when they're between two digits: "decimal", "comma", "colon", "slash" and "dash". That includes their full-width forms, and the Arabic point and thousands mark. Any other mark is kept as it was written.
 - A number can start with "minus" or "decimal" at the start of the text, or after a space, a dash, an opening bracket or curly quote, a math symbol, or one of `, ; : /`. Elsewhere the mark is kept as it was written, as in F-16 and No.5.
 - Two numbers with only a space between them get a pause, so "2 15" is "two, one five", and "2 .5" is "two, decimal five".
-- In spelling, a letter with an accent is spelled as the letter beneath it. Common marks are named, and a character with no code word, such as ø, is kept as it was written.
+- In spelling, an accented or full-width letter is spelled as its plain letter, and one such as ﬁ, Ĳ or Ⅱ as each of its letters. Common marks are named, and a character with no code word, such as ø or ™, is kept as it was written.
 - Latitude has two digits of degrees and longitude has three, and minutes always have two digits and three decimals. In decimal degrees, 0 is north or east.
 - The name is said three times, and then spelled once if that's asked for. The call sign is always spelled. The call ends with OVER.
 - The time of the fix is spoken as its hour and minute in UTC, with the seconds dropped.

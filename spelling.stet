@@ -18,10 +18,19 @@ pub fn spelled(phrase: Phrase) -> List<Word> {
   claim digits_spoken(result) == digits_among(phrase.chars)
   claim is_speakable(result)
 
+  proof plain_letters_keep_digits(phrase.chars)
+  spell_each(phrase.chars.flat_map(c => plain_letters(c) else [c]))
+}
+
+fn spell_each(chars: [Char]) -> List<Word> {
+  claim spells_each(result, chars)
+  claim digits_spoken(result) == digits_among(chars)
+  claim is_speakable(result)
+
   var words = List<Word>()
-  for at, c in phrase.chars {
-    invariant digits_spoken(words) == digits_among(phrase.chars[..at]) and is_speakable(words)
-    invariant is_spelling_of(words, phrase.chars[..at])
+  for at, c in chars {
+    invariant digits_spoken(words) == digits_among(chars[..at]) and is_speakable(words)
+    invariant spells_each(words, chars[..at])
 
     if digit_value(c) is some(digit) {
       words.push(:digit(digit))
@@ -35,11 +44,28 @@ pub fn spelled(phrase: Phrase) -> List<Word> {
   words
 }
 
-// A letter with an accent is spelled as the letter beneath it.
+// Returns the letters from A to Z that a letter such as É, Ｊ or ﬁ is a form of. A symbol such as ™
+// isn't a letter, so it adds none to a name.
+fn plain_letters(c: Char) -> List<Char>? {
+  claim if Int(c) < 128 or unicode.digit_value(c) is not none { result is none }
+  claim if result is some(letters) {
+    not letters.is_empty() and letters.all(letter => letter is 'a'..='z' | 'A'..='Z')
+  }
+
+  claim never panics
+  claim terminates
+
+  if Int(c) < 128 or digit_value(c) is not none { return none }
+  if not (unicode.is_letter(c) or unicode.category(c) is :letter_number) { return none }
+
+  letters = unicode.nfkd("{c}").char_list().filter(part => not is_accent(part))
+  is_latin = not letters.is_empty() and letters.all(letter => letter is 'a'..='z' | 'A'..='Z')
+  if is_latin { letters } else { none }
+}
+
 fn code_word(c: Char) -> Str? {
-  base = if Int(c) < 128 { u8(Int(c)) } else { try unicode.nfd("{c}").get(0) }
-  letter = base.lower_ascii()
-  if letter is 'a'..='z' { alphabet[letter - 'a'] } else { none }
+  letter = c.lower_ascii()
+  if letter is 'a'..='z' { alphabet[Int(letter) - Int('a')] } else { none }
 }
 
 // Some keyboards send an accent as a character of its own, after its letter.
@@ -57,13 +83,21 @@ table mark_name(c: Char) -> Str? {
 
 // The claims are written in terms of these definitions.
 
+pub spec fn is_spelling_of(words: [Word], chars: [Char]) -> Bool {
+  spells_each(words, in_plain_letters(chars))
+}
+
+spec fn in_plain_letters(chars: [Char]) -> [Char] {
+  chars.flat_map(c => if plain_letters(c) is some(letters) { letters } else { [c] })
+}
+
 // Whether there's one word for each character, in order, apart from any accent that was typed on
 // its own.
-pub spec fn is_spelling_of(words: [Word], chars: [Char]) -> Bool {
+spec fn spells_each(words: [Word], chars: [Char]) -> Bool {
   c = chars.last() else return words.is_empty()
   before = chars[..chars.size - 1]
-  if c is '\u{300}'..='\u{36f}' { return is_spelling_of(words, before) }
-  words.last() is some(word) and spells(word, c) and is_spelling_of(words[..words.size - 1], before)
+  if c is '\u{300}'..='\u{36f}' { return spells_each(words, before) }
+  words.last() is some(word) and spells(word, c) and spells_each(words[..words.size - 1], before)
 }
 
 spec fn spells(word: Word, c: Char) -> Bool {
@@ -73,7 +107,7 @@ spec fn spells(word: Word, c: Char) -> Bool {
   if c is 'a'..='z' | 'A'..='Z' {
     alphabet.has(text) and Int(text[0]) == Int(c.upper_ascii())
   } else {
-    text == "{c}" or mark_name(c) == text or (Int(c) >= 128 and alphabet.has(text))
+    text == "{c}" or mark_name(c) == text
   }
 }
 
@@ -84,9 +118,18 @@ pub proof fn spelling_is_never_silent(words: [Word], chars: [Char]) {
   claim not words.is_empty()
 
   c = chars[chars.size - 1]
-  if c is '\u{300}'..='\u{36f}' {
+  before = chars[..chars.size - 1]
+  prove in_plain_letters(chars) == in_plain_letters(before) + in_plain_letters([c])
+  if c is '\u{300}'..='\u{36f}' and plain_letters(c) is none {
     // An accent says nothing, so the character that does is further back.
     prove not says_something(c)
-    spelling_is_never_silent(words, chars[..chars.size - 1])
+    prove in_plain_letters(chars) == in_plain_letters(before) + [c]
+    spelling_is_never_silent(words, before)
   }
+}
+
+proof fn plain_letters_keep_digits(chars: [Char]) {
+  claim digits_among(in_plain_letters(chars)) == digits_among(chars)
+
+  if chars.size > 0 { plain_letters_keep_digits(chars[..chars.size - 1]) }
 }
