@@ -104,10 +104,15 @@ spec fn spells(word: Word, c: Char) -> Bool {
   if unicode.digit_value(c) is some(digit) { return word == :digit(digit) }
   if c == ' ' { return word == :attached(",") }
   :plain(text) = word else return false
-  if c is 'a'..='z' | 'A'..='Z' {
-    alphabet.has(text) and Int(text[0]) == Int(c.upper_ascii())
-  } else {
-    text == "{c}" or mark_name(c) == text
+  match c {
+    'a'..='z' | 'A'..='Z' => alphabet.has(text) and Int(text[0]) == Int(c.upper_ascii())
+    '-' => text == "dash"
+    '/' => text == "slash"
+    '.' => text == "stop"
+    ',' => text == "comma"
+    '&' => text == "ampersand"
+    '\'' | '’' => text == "apostrophe"
+    else => text == "{c}"
   }
 }
 
