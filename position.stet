@@ -32,6 +32,7 @@ InvalidPosition is Shown {
 // thousandth of a minute.
 pub fn Position.from_degrees(latitude: F64, longitude: F64) -> Position fails InvalidPosition {
   claim succeeds == (latitude.abs() <= 90.0 and longitude.abs() <= 180.0)
+  claim (fails :bad_latitude) == not (latitude.abs() <= 90.0)
   claim if succeeds {
     (result.latitude.hemisphere is :south) == (latitude < 0.0)
       and (result.longitude.hemisphere is :west) == (longitude < 0.0)

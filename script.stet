@@ -36,6 +36,7 @@ internal fn Script.new(take lines: List<Line>) -> Script {
 pub fn Line.text(self) -> Text {
   claim result == @part.lead + @words.flat_map(word => speech.printed(word))
   claim has_no_numeral(result)
+  claim if @part is :opening and @words.is_empty() { result == "MAYDAY, MAYDAY, MAYDAY" }
 
   "{@part.lead}{speech.print(@words)}"
 }
