@@ -94,27 +94,6 @@ test "typed text can't add a line, or leave a numeral to be read whole" (call: C
   expect not text.char_list().any(c => unicode.is_digit(c))
 }
 
-// Generated text seldom has a rare character, so this tries each one that Unicode has assigned.
-test "no character adds a line, or leaves a numeral to be read whole" {
-  set_time_limit(120s)
-
-  var typed = ""
-  for code in 0..0x11_0000 {
-    if Char.of(u32(code)) is some(c) and unicode.category(c) is not :unassigned | :private_use {
-      typed.push_char(c)
-    }
-  }
-
-  written = script(Call { call_sign: typed, nature: typed }, noon, 0s)
-  for line in written.lines {
-    expect not line.text().char_list().any(c => unicode.is_digit(c) or is_break_or_control(c))
-  }
-}
-
-fn is_break_or_control(c: Char) -> Bool {
-  unicode.category(c) is :control | :line_separator | :paragraph_separator
-}
-
 test "the time of a fix agrees with the calendar's" (seconds: i32) {
   taken_at = Moment.from_seconds(seconds)
   clock = time.time_of_day(taken_at)

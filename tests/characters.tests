@@ -13,6 +13,22 @@ fn assigned_chars() -> List<Char> {
   chars
 }
 
+test "no character adds a line, or leaves a digit to be read whole" {
+  set_time_limit(120s)
+
+  var typed = ""
+  for c in assigned_chars() { typed.push_char(c) }
+
+  written = script(Call { call_sign: typed, nature: typed }, Moment.epoch(), 0s)
+  for line in written.lines {
+    expect not line.text().char_list().any(c => unicode.is_digit(c) or is_break_or_control(c))
+  }
+}
+
+fn is_break_or_control(c: Char) -> Bool {
+  unicode.category(c) is :control | :line_separator | :paragraph_separator
+}
+
 // The script of a call that has this text in every part that takes text.
 fn said(text: Str) -> Text {
   call = Call { name: text, spell_name: true, call_sign: text, nature: text, help_wanted: text }
