@@ -128,7 +128,6 @@ pub proof fn spelling_is_never_silent(words: [Word], chars: [Char]) {
   if c is '\u{300}'..='\u{36f}' and plain_letters(c) is none {
     // An accent says nothing, so the character that does is further back.
     prove not says_something(c)
-    prove in_plain_letters(chars) == in_plain_letters(before) + [c]
     spelling_is_never_silent(words, before)
   }
 }

@@ -17,6 +17,8 @@ proof fn age_is_heard(minutes: Int) {
   // The hours are heard first.
   number_is_heard(opening, minutes / 60, 1)
   digits_add_no_minutes(opening, minutes / 60, 1)
+
+  // So far the listener has the whole hours, and nothing else.
   prove minutes_heard(opening + hours) == minutes / 60 * 60
 
   // Their unit ends that number, so the minutes start a new one.
