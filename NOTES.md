@@ -2,8 +2,11 @@
 
 ## Open questions about the spec
 - **Which order is "the fixed order"?** The spec doesn't say, so the parts come in the order in which it lists them. The ITU's procedure differs in two ways: it asks for help before it gives the persons aboard, and it says a fourth MAYDAY, with the name and call sign again, before the position. The spec says that the opening word comes three times, so there's no fourth. A trainer who teaches the ITU's form should check this.
-- **What about a fix that's dated in the future?** A receiver and a plotter seldom agree to the second, and that mustn't block a call. So a fix may be ahead of `now` by as much as the age limit. Beyond that a clock is wrong and the fix could be of any age, so it's treated as a stale one is, and its age is spoken as unknown.
+- **What about a fix that's dated in the future?** A receiver and a plotter seldom agree to the second, and that mustn't block a call. So a fix may be ahead of `now` by as much as the age limit. Beyond that a clock is wrong and the fix could be of any age, so it's treated as a stale one is, and its age is spoken as unknown. That trusts a long limit a long way: under a limit of 100 hours, a fix dated three days ahead is read with no warning, and sounds like today's. A small fixed allowance, such as a minute, would stop that, but would refuse more calls.
 - **Is a number that isn't written in digits a number?** "Twelve", "XII", "十二" and numerals that have no place value, such as the Ethiopic ፲፪, are left as they were written, so a reader may say them whole. Rewriting words would change names such as Ocean's Eleven or Mix.
+- **Is text that's only symbols a missing part?** It's taken for one, so that "?" gets a note. But so is a nature of distress that's only 🔥, or a name such as ∞. The alternative is to print the symbol, and leave the reader to put it into words.
+- **Is a dash before a number a minus?** It's guessed from the character before it, by the rule below. So "Crew:-5" and a list item such as "-2 injured" get a "minus" that wasn't meant, and "-5" inside straight quotes doesn't get one. The alternative is to say "dash" for them all.
+- **How should Æ, Ø, Ł or ß be spelled?** The radio alphabet has no word for them, so they're printed as they are. Writing Ø as O or OE would be a guess, since it's also used for a zero.
 
 ## Rules that must always hold
 1. Every digit of every number is spoken, in order, as its own word. No number is read as a whole.

@@ -63,25 +63,26 @@ The ban doesn't stop your code from passing a long limit or the wrong time.
 
 ## What's proved
 These hold for every script that either function returns.
-- The script starts with MAYDAY three times, and has each of its eight parts once, in the fixed order.
-- Each part speaks exactly its own digits, in order, each as its own word. That covers the digits in typed text, the position, the time and age of the fix, and the persons aboard. No word is added that reads a number as a whole, and none of the numerals 0 to 9 is left in the text.
-- The name, the nature of the distress and the help wanted keep every letter that was typed, in order, at any length and in any script. Their spaces and marks, such as "minus" and "decimal", are read as NOTES.md says.
-- A spelled name or call sign has one word for each character, in order, apart from accents and invisible characters. Each letter from A to Z gets a code word that starts with it. A call sign that was given never comes out silent.
-- A part gets its note if it's none, or is text with no letter or number in any script. Any other part is read out.
+- The script's first line is MAYDAY, exactly three times. It has each of its eight parts once, in the fixed order.
+- Each part speaks exactly its own digits, in order, each as its own word. That covers the digits in typed text, the position, the time and age of the fix, and the persons aboard. None of the numerals 0 to 9 is left in the text. No word is added that reads a number as a whole, though the leads of the lines and the code words are only tested for that.
+- The name, the nature of the distress and the help wanted keep every letter that was typed, in order, at any length and in any script, once a character such as ½ or ⑫ is written out in digits. Their spaces and marks, such as "minus" and "decimal", are read as NOTES.md says.
+- A spelled name or call sign has one word for each character, in order, apart from accents and invisible characters, once a letter such as É or ﬁ is in its plain form. Each letter from A to Z gets a code word that starts with it, the marks `- / . , & ' ’` are named, and any other letter or mark is kept. A call sign that was given never comes out silent.
+- A part gets its note if it's none, or is text with no letter or number in any script, once it's written out in digits. Any other part is read out.
 - A position is its latitude and then its longitude, each with its units, and each followed by its own hemisphere. The hour and minute of the fix come next.
 - A stale fix that's let through has a warning with its age. Its hours and minutes add up to at least the true age, and to less than a minute more. One that's dated too far ahead has a warning that its age is unknown.
 
 And of the functions themselves:
 - `script` refuses a call if its fix is further from `now` than the limit, and at no other time. The refusal has the right reason, and the right length of time.
 - Neither function panics or loops forever, and nor does `Script.text()`, unless memory runs out.
-- `from_degrees` accepts just the positions that are on the earth, and never panics. It takes each hemisphere from its number's sign, and is off by at most half a thousandth of a minute, give or take the rounding of floats.
+- `from_degrees` accepts just the positions that are on the earth, says which coordinate it refused, and never panics. It takes each hemisphere from its number's sign, and is off by at most half a thousandth of a minute, give or take the rounding of floats.
 
 The proofs rely on the `unicode` package to say which characters are letters, digits, spaces and invisible. They can't tell whether the fix and the time that you pass are true.
 
 ## What's only tested
 - The words that lead each line after the first, such as "Persons aboard:", and the wording of a refusal.
-- In spelling: how the code words are written, which marks are named and how, and what's said for a letter outside A to Z.
-- That typed text can't add a line to the script, or leave another script's numerals in it. A test tries every character that Unicode has assigned.
+- Which digits a character such as ½ or ⑫ stands for, and which plain letters one such as É or ﬁ is spelled as. Tests try every such character.
+- How the code words are written.
+- That typed text can't add a line to the script, or leave another script's decimal digits in it. A test tries every character that Unicode has assigned.
 - That the ban works.
 
 ## What's checked at run time
