@@ -44,6 +44,9 @@ fn name_line(name: Str, spell: Bool) -> Line {
   prove digits_spoken(words) == digits + digits + digits
   if spell {
     words += [Word.attached(","), :plain("I spell:")] + spelled(typed)
+
+    // Without this step, the claim needs a long search.
+    prove digits_spoken(words) == digits + digits + digits + digits
   }
 
   Line(:name, words)
