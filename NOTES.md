@@ -1,16 +1,12 @@
 # Notes
 
 ## Open questions about the spec
-- **Which order is "the fixed order"?** The spec doesn't say, so the parts come in the order in which it lists them. The ITU's procedure differs in two ways: it asks for help before it gives the persons aboard, and it says a fourth MAYDAY, with the name and call sign again, before the position. The spec says that the opening word comes three times, so there's no fourth. A trainer who teaches the ITU's form should check this.
 - **What about a fix that's dated in the future?** A receiver and a plotter seldom agree to the second, and that mustn't block a call. So a fix may be ahead of `now` by as much as the age limit. Beyond that a clock is wrong and the fix could be of any age, so it's treated as a stale one is, and its age is spoken as unknown. That trusts a long limit a long way: under a limit of 100 hours, a fix dated three days ahead is read with no warning, and sounds like today's. A small fixed allowance, such as a minute, would stop that, but would refuse more calls.
-- **Is a number that isn't written in digits a number?** "Twelve", "XII", "十二" and numerals that have no place value, such as the Ethiopic ፲፪, are left as they were written, so a reader may say them whole. Rewriting words would change names such as Ocean's Eleven or Mix.
-- **Is text that's only symbols a missing part?** It's taken for one, so that "?" gets a note. But so is a nature of distress that's only 🔥, or a name such as ∞. The alternative is to print the symbol, and leave the reader to put it into words.
 - **Is a dash before a number a minus?** It's guessed from the character before it, by the rule below. So "Crew:-5" and a list item such as "-2 injured" get a "minus" that wasn't meant, and "-5" inside straight quotes doesn't get one. The alternative is to say "dash" for them all.
-- **How should Æ, Ø, Ł or ß be spelled?** The radio alphabet has no word for them, so they're printed as they are. Writing Ø as O or OE would be a guess, since it's also used for a zero.
 
 ## Rules that must always hold
 1. Every digit of every number is spoken, in order, as its own word. No number is read as a whole.
-2. The parts always come in the same order, and the call opens with MAYDAY three times.
+2. The parts always come in the ITU's order, each with its own words after its lead: opening, name, call sign, position, nature of distress, help wanted, persons aboard, OVER. That holds for the whole text, and for a part at a time. The opening is MAYDAY three times.
 3. A part that I left out gets a spoken note. It's never skipped in silence, and a part that I gave is never taken for a missing one.
 4. A position is never spoken without its hemisphere words, or with the wrong ones.
 5. A fix that's older than my limit is refused, unless I use the marked option, which I can ban.
@@ -20,14 +16,15 @@
 9. A position is always on the earth.
 
 ## Other rules that a user would notice
-- Text with no letter or number in it, such as "?" or an accent on its own, counts as missing. A character that Unicode doesn't define counts as a letter.
+- Text with no letter or number in it, such as "?", an accent on its own or a symbol such as 🔥, counts as missing. A character that Unicode doesn't define counts as a letter.
 - In typed text, line breaks and control characters become spaces, and invisible characters are dropped.
 - The digits of every script are read in English, so ٣ is "three".
 - A character that stands for digits is read as those digits, so ⑫ is "one two", ½ is "one slash two" and m² is "m two". It's a number of its own, so 1½ is "one, one slash two".
+- A number that isn't written in digits stays as it was typed, such as "twelve", "XII", "十二" or the Ethiopic ፲፪.
 - Five marks are named when they're between two digits: "decimal", "comma", "colon", "slash" and "dash". That includes their full-width forms, and the Arabic point and thousands mark. Any other mark is kept as it was written.
 - A number can start with "minus" or "decimal" at the start of the text, or after a space, a dash, an opening bracket or curly quote, a math symbol, or one of `, ; : /`. Elsewhere the mark is kept as it was written, as in F-16 and No.5.
 - Two numbers with only a space between them get a pause, so "2 15" is "two, one five", and "2 .5" is "two, decimal five".
-- In spelling, an accented or full-width letter is spelled as its plain letter, and one such as ﬁ, Ĳ or Ⅱ as each of its letters. Common marks are named, and a character with no code word, such as ø or ™, is kept as it was written.
+- In spelling, an accented or full-width letter is spelled as its plain letter, and one such as ﬁ, Ĳ or Ⅱ as each of its letters. Common marks are named, and a character with no code word, such as Æ, Ø, Ł, ß or ™, is kept as it was written.
 - Latitude has two digits of degrees and longitude has three, and minutes always have two digits and three decimals. In decimal degrees, 0 is north or east.
 - The name is said three times, and then spelled once if that's asked for. The call sign is always spelled. The call ends with OVER.
 - The time of the fix is spoken as its hour and minute in UTC, with the seconds dropped.
