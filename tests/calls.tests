@@ -6,6 +6,7 @@ import time
 import unicode
 
 const noon = Moment.from_seconds(1_799_323_200)  // 2027-01-07T12:00:00Z
+const unknown_age = ", warning, the age of this fix is unknown"
 
 fn fix_at(taken_at: Moment) -> Fix {
   Fix { position: Position.from_degrees(50.20575, -1.5) catch _ { panic("it's valid") }, taken_at }
@@ -149,7 +150,35 @@ test "an age is rounded up" {
 }
 
 test "a fix from the future that's let through doesn't pass for a fresh one" {
-  expect warning_at(each(-11m, -9000h), 10m) == ", warning, the age of this fix is unknown"
+  expect warning_at(each(-11m, -9000h), 10m) == unknown_age
+}
+
+// The position's line at noon, for a fix that's dated `lead` ahead. It's the same with the option.
+fn position_ahead(lead: Duration, limit: AgeLimit) -> Text {
+  call = Call { fix: Fix { position: Position.from_degrees(50.2, -1.5), taken_at: noon + lead } }
+  line = script(call, noon, limit).lines[3].text()
+  expect script_allowing_stale_fix(call, noon, limit).lines[3].text() == line
+  line
+}
+
+test "a fix that's dated days ahead has a warning, even under a limit that accepts it" {
+  expect position_ahead(72h, 100h)
+    == "Position five zero degrees one two decimal zero zero zero minutes north, "
+      + "zero zero one degrees three zero decimal zero zero zero minutes west, "
+      + "at one two zero zero UTC, warning, the age of this fix is unknown"
+}
+
+test "a fix may be a minute ahead with no warning, and no more" {
+  expect position_ahead(1m, 10m).ends_with("at one two zero one UTC")
+  expect position_ahead(1m + 1us, 10m).ends_with("at one two zero one UTC{unknown_age}")
+  expect position_ahead(10m, 10m).ends_with("at one two one zero UTC{unknown_age}")
+  expect position_ahead(10m + 1s, 10m) fails Refusal.future_fix(601s)
+}
+
+test "a fix that's further ahead than a limit of under a minute keeps its warning" {
+  expect position_ahead(20s, 20s).ends_with("at one two zero zero UTC")
+  expect position_ahead(30s, 20s) fails Refusal.future_fix(30s)
+  expect warning_at(-30s, 20s) == unknown_age
 }
 
 test "a fix that's a day old says so, whatever the limit" {
