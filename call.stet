@@ -99,6 +99,16 @@ pub spec fn says_every_part(lines: [Line], call: Call, now: Moment, max_age: Dur
     and lines[7].words.is_empty()
 }
 
+// Whether the rescuers are told that nobody knows the age of a fix that's over a minute ahead. This
+// isn't given the age limit, since no limit excuses it.
+pub spec fn warns_of_wrong_clock(lines: [Line], call: Call, now: Moment) -> Bool {
+  given = call.fix else return true
+  given.taken_at.micros() <= now.micros() + 60_000_000 or any line in lines {
+    line.part is :position
+      and line.words.last() is some(:plain("warning, the age of this fix is unknown"))
+  }
+}
+
 spec fn says_name(words: [Word], name: Str, spell: Bool) -> Bool {
   if is_blank(name) { return words == [:plain("a vessel, name not given")] }
   digits = digits_written(name)

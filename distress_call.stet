@@ -32,6 +32,7 @@ pub type Part = scripts.Part
 pub fn script(call: Call, now: Moment, max_fix_age: AgeLimit) -> Script fails Refusal uses nothing {
   claim fails == (call.fix is some(fix) and not fixes.is_fresh(fix, now, max_fix_age))
   claim if succeeds { calls.says_every_part(result.lines, call, now, max_fix_age) }
+  claim if succeeds { calls.warns_of_wrong_clock(result.lines, call, now) }
   claim if fails :stale_fix(age) {
     call.fix is some(fix) and age == now - fix.taken_at and age > max_fix_age
   }
@@ -56,6 +57,7 @@ pub restricted fn script_allowing_stale_fix(
 ) -> Script uses nothing {
   weakens "The position may be out of date, so rescuers may search where the vessel no longer is."
   claim calls.says_every_part(result.lines, call, now, max_fix_age)
+  claim calls.warns_of_wrong_clock(result.lines, call, now)
   claim never panics
   claim terminates
 
