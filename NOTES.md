@@ -1,7 +1,6 @@
 # Notes
 
 ## Open questions about the spec
-- **What about a fix that's dated in the future?** A receiver and a plotter seldom agree to the second, and that mustn't block a call. So a fix may be ahead of `now` by as much as the age limit. Beyond that a clock is wrong and the fix could be of any age, so it's treated as a stale one is, and its age is spoken as unknown. That trusts a long limit a long way: under a limit of 100 hours, a fix dated three days ahead is read with no warning, and sounds like today's. A small fixed allowance, such as a minute, would stop that, but would refuse more calls.
 - **Is a dash before a number a minus?** It's guessed from the character before it, by the rule below. So "Crew:-5" and a list item such as "-2 injured" get a "minus" that wasn't meant, and "-5" inside straight quotes doesn't get one. The alternative is to say "dash" for them all.
 
 ## Rules that must always hold
@@ -14,6 +13,7 @@
 7. Nothing but the time of its fix gets a call refused.
 8. No word that I typed is lost or cut short.
 9. A position is always on the earth.
+10. A fix that's dated more than a minute ahead is never spoken without "warning, the age of this fix is unknown", whatever my limit, with or without the option.
 
 ## Other rules that a user would notice
 - Text with no letter or number in it, such as "?", an accent on its own or a symbol such as 🔥, counts as missing. A character that Unicode doesn't define counts as a letter.
@@ -29,3 +29,4 @@
 - The name is said three times, and then spelled once if that's asked for. The call sign is always spelled. The call ends with OVER.
 - The time of the fix is spoken as its hour and minute in UTC, with the seconds dropped.
 - A fix's age is spoken in hours and minutes, rounded up to the minute. A fix that's a day old or more says its age even if the limit allows it, since no date is spoken.
+- A fix that's dated ahead is refused only if it's further ahead than the age limit. If the option lets it through, it has the warning that its age is unknown, even under a limit of less than a minute. Any other fix that's ahead by a minute or less has no warning.

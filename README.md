@@ -61,6 +61,8 @@ limits
 
 The ban doesn't stop your code from passing a long limit or the wrong time.
 
+With either function and under any limit, a fix that's dated more than a minute ahead of `now` ends with "warning, the age of this fix is unknown".
+
 ## What's proved
 These hold for every script that either function returns.
 - The script's first line is MAYDAY, exactly three times. It has each of its eight parts once, in the fixed order.
@@ -69,7 +71,8 @@ These hold for every script that either function returns.
 - A spelled name or call sign has one word for each character, in order, apart from accents and invisible characters, once a letter such as É or ﬁ is in its plain form. Each letter from A to Z gets a code word that starts with it, the marks `- / . , & ' ’` are named, and any other letter or mark is kept. A call sign that was given never comes out silent.
 - A part gets its note if it's none, or is text with no letter or number in any script, once it's written out in digits. Any other part is read out.
 - A position is its latitude and then its longitude, each with its units, and each followed by its own hemisphere. The hour and minute of the fix come next.
-- A stale fix that's let through has a warning with its age. Its hours and minutes add up to at least the true age, and to less than a minute more. One that's dated too far ahead has a warning that its age is unknown.
+- A stale fix that's let through has a warning with its age. Its hours and minutes add up to at least the true age, and to less than a minute more.
+- A fix that's dated more than a minute ahead, or further ahead than the limit, ends with the warning that its age is unknown. No other fix has that warning.
 
 And of the functions themselves:
 - `script` refuses a call if its fix is further from `now` than the limit, and at no other time. The refusal has the right reason, and the right length of time.

@@ -25,8 +25,11 @@ Refusal is Shown {
   }
 }
 
-// Two clocks seldom agree exactly, so a fix may be a little ahead. If it's further ahead than the
-// limit, one of the clocks is wrong, and the fix could be of any age.
+// Two clocks seldom agree exactly. If a fix is further ahead than this, one of them is wrong, and
+// the fix could be of any age.
+const clock_tolerance = 1m
+
+// A fix that's ahead by no more than the limit isn't refused, though it may get a warning.
 pub fn refusal(fix: Fix, now: Moment, max_age: AgeLimit) -> Refusal? {
   claim (result is none) == is_fresh(fix, now, max_age)
 
@@ -70,12 +73,12 @@ fn spoken_warning(fix: Fix, now: Moment, max_age: AgeLimit) -> List<Word> {
   claim is_speakable(result)
 
   age = now - fix.taken_at
-  match refusal(fix, now, max_age) {
-    some(:future_fix(_)) => [:attached(","), :plain("warning, the age of this fix is unknown")]
-    some(:stale_fix(_)) => spoken_age(age)
-    // No date is spoken, so under a long limit yesterday's fix would otherwise pass for today's.
-    none => if age >= 24h { spoken_age(age) } else { [] }
+  if -age > max_age or -age > clock_tolerance {
+    return [:attached(","), :plain("warning, the age of this fix is unknown")]
   }
+
+  // No date is spoken, so under a long limit yesterday's fix would otherwise pass for today's.
+  if age > max_age or age >= 24h { spoken_age(age) } else { [] }
 }
 
 // The age is rounded up, so that a fix never sounds fresher than it is.
@@ -136,7 +139,11 @@ pub spec fn is_reading_of(words: [Word], fix: Fix, now: Moment, max_age: Duratio
 spec fn has_right_warning(words: [Word], fix: Fix, now: Moment, max_age: Duration) -> Bool {
   words.has(:plain("warning, this fix is")) == is_old(fix, now, max_age)
     and words.has(:plain("warning, the age of this fix is unknown"))
-      == (fix.taken_at - now > max_age)
+      == has_unknown_age(fix, now, max_age)
+}
+
+spec fn has_unknown_age(fix: Fix, now: Moment, max_age: Duration) -> Bool {
+  fix.taken_at - now > max_age or fix.taken_at - now > 60s
 }
 
 spec fn is_old(fix: Fix, now: Moment, max_age: Duration) -> Bool {
@@ -144,7 +151,7 @@ spec fn is_old(fix: Fix, now: Moment, max_age: Duration) -> Bool {
 }
 
 spec fn warning_words(fix: Fix, now: Moment, max_age: Duration) -> [Word] {
-  if fix.taken_at - now > max_age {
+  if has_unknown_age(fix, now, max_age) {
     [Word.attached(","), :plain("warning, the age of this fix is unknown")]
   } else if is_old(fix, now, max_age) {
     age_words(spoken_minutes(now - fix.taken_at))

@@ -113,7 +113,8 @@ test "a fix is accepted up to the limit, and refused after it" {
 
 test "a fix may be ahead of the clock, but by no more than the limit" {
   call = Call { fix: fix_at(noon) }
-  expect script(call, noon - each(2s, 10m), 10m).text() == text_of(call)
+  expect script(call, noon - 2s, 10m).text() == text_of(call)
+  expect script(call, noon - 10m, 10m).text() == text_of(call).replace("UTC", "UTC{unknown_age}")
   expect script(call, noon - 11m, 10m) fails :future_fix(11m)
 }
 
