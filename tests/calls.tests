@@ -89,6 +89,24 @@ test "a number that's typed as one character is read digit by digit" {
   expect line_of(Call { name: "🔟" }, :name) == "This is one zero, one zero, one zero"
 }
 
+fn nature_read(text: Str) -> Text {
+  line_of(Call { nature: text }, :nature).trim_prefix("Nature of distress: ")
+}
+
+test "a dash before a number is read as a dash, since it may not be a sign" {
+  expect nature_read("POB:-5 adults") == "POB: dash five adults"
+  expect nature_read("-2 injured") == "dash two injured"
+  expect nature_read("2 -.5") == "two, dash decimal five"
+  expect nature_read("－5") == "dash five"
+  expect nature_read("air -15") == "air dash one five"
+  expect nature_read("F-16") == "F- one six"
+}
+
+test "the true minus sign is read as minus, unless it's between two digits" {
+  expect nature_read("air −15") == "air minus one five"
+  expect nature_read("1−5") == "one dash five"
+}
+
 test "typed text can't add a line, or leave a numeral to be read whole" (call: Call) {
   text = text_of(call)
   expect text.lines().size == 8
