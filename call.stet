@@ -4,7 +4,7 @@ import ./fix { AgeLimit, Fix, is_reading_of }
 import ./phrase { Phrase }
 import ./phrase_rules { chars_of, digits_written, is_blank, reading, tidied }
 import ./script { Line, Part, Script }
-import ./speech { Word, digit_words, digits_of, digits_spoken, number }
+import ./speech { Word, digit_words, digits_of, digits_spoken, number, says_minus }
 import ./spelling { is_spelling_of, spelled, spelling_is_never_silent }
 
 // Any part may be left out, since a call with a gap in it is better than no call.
@@ -21,6 +21,7 @@ pub data Call {
 // This doesn't refuse a stale fix, so it mustn't be offered to importers except as an opt-out.
 internal fn compose(call: Call, now: Moment, max_age: AgeLimit) -> Script {
   claim says_every_part(result.lines, call, now, max_age)
+  claim adds_no_minus(result.lines, call)
 
   Script([
     Line(:opening, []),
@@ -36,6 +37,7 @@ internal fn compose(call: Call, now: Moment, max_age: AgeLimit) -> Script {
 
 fn name_line(name: Str, spell: Bool) -> Line {
   claim result.part is :name and says_name(result.words, name, spell)
+  claim if says_minus(result.words) { chars_of(name).has('−') }
 
   typed = Phrase.of(name) else return Line(:name, [:plain("a vessel, name not given")])
   once = typed.spoken()
@@ -70,6 +72,7 @@ fn position_line(given: Fix?, now: Moment, max_age: AgeLimit) -> Line {
 
 fn text_line(part: Part, text: Str) -> Line {
   claim result.part == part and says_text(result.words, text)
+  claim if says_minus(result.words) { chars_of(text).has('−') }
 
   typed = Phrase.of(text) else return missing(part)
   Line(part, typed.spoken())
@@ -106,6 +109,18 @@ pub spec fn warns_of_wrong_clock(lines: [Line], call: Call, now: Moment) -> Bool
   given.taken_at.micros() <= now.micros() + 60_000_000 or any line in lines {
     line.part is :position
       and line.words.last() is some(:plain("warning, the age of this fix is unknown"))
+  }
+}
+
+// Whether a part only says "minus" if the true minus sign was typed in that part.
+pub spec fn adds_no_minus(lines: [Line], call: Call) -> Bool {
+  every line in lines {
+    not says_minus(line.words) or match line.part {
+      :name => chars_of(call.name).has('−')
+      :nature => chars_of(call.nature).has('−')
+      :help => chars_of(call.help_wanted).has('−')
+      else => false
+    }
   }
 }
 

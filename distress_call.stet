@@ -34,6 +34,7 @@ pub fn script(call: Call, now: Moment, max_fix_age: AgeLimit) -> Script fails Re
   claim fails == (call.fix is some(fix) and not fixes.is_fresh(fix, now, max_fix_age))
   claim if succeeds { calls.says_every_part(result.lines, call, now, max_fix_age) }
   claim if succeeds { calls.warns_of_wrong_clock(result.lines, call, now) }
+  claim if succeeds { calls.adds_no_minus(result.lines, call) }
   claim if fails :stale_fix(age) {
     call.fix is some(fix) and age == now - fix.taken_at and age > max_fix_age
   }
@@ -59,6 +60,7 @@ pub restricted fn script_allowing_stale_fix(
   weakens "The position may be out of date, so rescuers may search where the vessel no longer is."
   claim calls.says_every_part(result.lines, call, now, max_fix_age)
   claim calls.warns_of_wrong_clock(result.lines, call, now)
+  claim calls.adds_no_minus(result.lines, call)
   claim never panics
   claim terminates
 

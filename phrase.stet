@@ -6,7 +6,7 @@ import ./phrase_rules {
   chars_of, digits_among, digits_written, ends_in_gap, is_blank, mark_reading, reading,
   reading_up_to, says_something, tidied,
 }
-import ./speech { Digit, Word, digits_spoken, has_no_numeral, is_speakable }
+import ./speech { Digit, Word, digits_spoken, has_no_numeral, is_speakable, says_minus }
 
 // Typed text that has something to say. It's on one line, with single spaces between its words.
 pub type Phrase { pub readonly chars: List<Char> }
@@ -49,11 +49,13 @@ pub fn Phrase.spoken(self) -> List<Word> {
   claim result == reading(@chars)
   claim digits_spoken(result) == digits_among(@chars)
   claim is_speakable(result)
+  claim if says_minus(result) { @chars.has('−') }
 
   var words = List<Word>()
   for at, c in @chars {
     invariant digits_spoken(words) == digits_among(@chars[..at]) and is_speakable(words)
     invariant words == reading_up_to(@chars, at)
+    invariant if says_minus(words) { @chars.has('−') }
 
     if digit_value(c) is some(digit) {
       words.push(:digit(digit))

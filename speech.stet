@@ -72,6 +72,8 @@ pub spec fn last_number_heard(words: [Word]) -> Int {
   last_number_heard(words[..words.size - 1]) * 10 + digit
 }
 
+pub spec fn says_minus(words: [Word]) -> Bool { words.has(:plain("minus")) }
+
 pub spec fn has_no_numeral(text: [u8]) -> Bool {
   every byte in text { not '0' <= byte <= '9' }
 }

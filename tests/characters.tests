@@ -115,3 +115,21 @@ test "every form of the letters A to Z is spelled as those letters, and any othe
     expect spelled("{c}") == if is_latin { spelled(plain) } else { "Call sign {c}" }
   }
 }
+
+test "only the true minus sign is read as minus, and any other dash as dash" {
+  set_time_limit(120s)
+
+  var others = ""
+  for c in assigned_chars() {
+    if c == '−' { continue }
+    others.add(" a {c}5")
+    if unicode.category(c) is :dash_punctuation {
+      expect said("{c}5, ({c}.5").lines().has("Nature of distress: dash five, ( dash decimal five")
+    }
+  }
+
+  // Nor is any other character written out with that sign in it.
+  text = script(Call { nature: others }, Moment.epoch(), 0s).text()
+  expect not text.contains("minus") and not text.contains("−")
+  expect said("−5, (−.5").lines().has("Nature of distress: minus five, ( minus decimal five")
+}
