@@ -1,7 +1,7 @@
 # Notes
 
 ## Open questions about the spec
-- **Is a dash before a number a minus?** It's guessed from the character before it, by the rule below. So "Crew:-5" and a list item such as "-2 injured" get a "minus" that wasn't meant, and "-5" inside straight quotes doesn't get one. The alternative is to say "dash" for them all.
+None.
 
 ## Rules that must always hold
 1. Every digit of every number is spoken, in order, as its own word. No number is read as a whole.
@@ -14,6 +14,7 @@
 8. No word that I typed is lost or cut short.
 9. A position is always on the earth.
 10. A fix that's dated more than a minute ahead is never spoken without "warning, the age of this fix is unknown", whatever my limit, with or without the option.
+11. The script never adds a "minus" unless I typed the true minus sign, − (U+2212).
 
 ## Other rules that a user would notice
 - Text with no letter or number in it, such as "?", an accent on its own or a symbol such as 🔥, counts as missing. A character that Unicode doesn't define counts as a letter.
@@ -22,7 +23,7 @@
 - A character that stands for digits is read as those digits, so ⑫ is "one two", ½ is "one slash two" and m² is "m two". It's a number of its own, so 1½ is "one, one slash two".
 - A number that isn't written in digits stays as it was typed, such as "twelve", "XII", "十二" or the Ethiopic ፲፪.
 - Five marks are named when they're between two digits: "decimal", "comma", "colon", "slash" and "dash". That includes their full-width forms, and the Arabic point and thousands mark. Any other mark is kept as it was written.
-- A number can start with "minus" or "decimal" at the start of the text, or after a space, a dash, an opening bracket or curly quote, a math symbol, or one of `, ; : /`. Elsewhere the mark is kept as it was written, as in F-16 and No.5.
+- A number can start with "dash", "minus" or "decimal" at the start of the text, or after a space, a dash, an opening bracket or curly quote, a math symbol, or one of `, ; : /`. There the true minus sign is "minus", and any other dash is "dash". Elsewhere the mark is kept as it was written, as in F-16 and No.5.
 - Two numbers with only a space between them get a pause, so "2 15" is "two, one five", and "2 .5" is "two, decimal five".
 - In spelling, an accented or full-width letter is spelled as its plain letter, and one such as ﬁ, Ĳ or Ⅱ as each of its letters. Common marks are named, and a character with no code word, such as Æ, Ø, Ł, ß or ™, is kept as it was written.
 - Latitude has two digits of degrees and longitude has three, and minutes always have two digits and three decimals. In decimal degrees, 0 is north or east.

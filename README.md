@@ -42,6 +42,8 @@ OVER
 
 demo/main.stet is a whole program to start from. The order differs a little from the ITU's, and a number that was typed as a word, such as "twelve", stays as it is. NOTES.md explains both.
 
+A negative number that's typed with a hyphen is read with "dash", so "air -15" is "air dash one five". Only the true minus sign, − (U+2212), is read as "minus".
+
 | Name | What it is |
 |-|-|
 | `Call` | `name`, `spell_name`, `call_sign`, `fix`, `nature`, `persons_aboard` and `help_wanted`. Any of them can be left out. |
@@ -67,7 +69,8 @@ With either function and under any limit, a fix that's dated more than a minute 
 These hold for every script that either function returns.
 - The script's first line is MAYDAY, exactly three times. It has each of its eight parts once, in the fixed order.
 - Each part speaks exactly its own digits, in order, each as its own word. That covers the digits in typed text, the position, the time and age of the fix, and the persons aboard. None of the numerals 0 to 9 is left in the text. No word is added that reads a number as a whole, though the leads of the lines and the code words are only tested for that.
-- The name, the nature of the distress and the help wanted keep every letter that was typed, in order, at any length and in any script, once a character such as ½ or ⑫ is written out in digits. Their spaces and marks, such as "minus" and "decimal", are read as NOTES.md says.
+- The name, the nature of the distress and the help wanted keep every letter that was typed, in order, at any length and in any script, once a character such as ½ or ⑫ is written out in digits. Their spaces and marks, such as "dash" and "decimal", are read as NOTES.md says.
+- No part adds the word "minus" unless its own text has the true minus sign in it, once it's written out in digits.
 - A spelled name or call sign has one word for each character, in order, apart from accents and invisible characters, once a letter such as É or ﬁ is in its plain form. Each letter from A to Z gets a code word that starts with it, the marks `- / . , & ' ’` are named, and any other letter or mark is kept. A call sign that was given never comes out silent.
 - A part gets its note if it's none, or is text with no letter or number in any script, once it's written out in digits. Any other part is read out.
 - A position is its latitude and then its longitude, each with its units, and each followed by its own hemisphere. The hour and minute of the fix come next.
@@ -83,7 +86,7 @@ The proofs rely on the `unicode` package to say which characters are letters, di
 
 ## What's only tested
 - The words that lead each line after the first, such as "Persons aboard:", and the wording of a refusal.
-- Which digits a character such as ½ or ⑫ stands for, and which plain letters one such as É or ﬁ is spelled as. Tests try every such character.
+- Which digits a character such as ½ or ⑫ stands for, and which plain letters one such as É or ﬁ is spelled as. Tests try every such character, and check that none is written out with a minus sign.
 - How the code words are written.
 - That typed text can't add a line to the script, or leave another script's decimal digits in it. A test tries every character that Unicode has assigned.
 - That the ban works.

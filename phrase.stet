@@ -92,6 +92,8 @@ fn Phrase.name_in_number(self, at: Size) -> Word? {
     :after_other
   }
 
+  // Any other dash may be punctuation, as in "POB:-5", and the text can't settle that.
+  if @chars[at] == '−' and place is :at_start { return :plain("minus") }
   name_before_digit(c, place)
 }
 
@@ -102,8 +104,7 @@ table name_before_digit(c: Char, place: Place) -> Word? {
   ',' | :after_digit              => :plain("comma")
   ':' | :after_digit              => :plain("colon")
   '/' | :after_digit              => :plain("slash")
-  '-' | :after_digit              => :plain("dash")
-  '-' | :at_start                 => :plain("minus")
+  '-' | :after_digit or :at_start => :plain("dash")
   ' ' | :after_digit              => :attached(",")
   _   | _                         => none
 }

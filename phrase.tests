@@ -28,35 +28,42 @@ test "numbers that differ only in their marks sound different" {
   expect spoken("1:5") == "one colon five"
   expect spoken("1  5") == "one, five"
   expect spoken(".5") == "decimal five"
-  expect spoken("air -15") == "air minus one five"
-  expect spoken("air -.5") == "air minus decimal five"
+  expect spoken("air -15") == "air dash one five"
+  expect spoken("air −15") == "air minus one five"
+  expect spoken("air -.5") == "air dash decimal five"
+  expect spoken("air −.5") == "air minus decimal five"
 }
 
 test "a number that starts with a mark doesn't run on from the one before it" {
   expect spoken("2 .5") == "two, decimal five"
-  expect spoken("2 -5") == "two, minus five"
-  expect spoken("2 -.5") == "two, minus decimal five"
+  expect spoken("2 -5") == "two, dash five"
+  expect spoken("2 −5") == "two, minus five"
+  expect spoken("2 -.5") == "two, dash decimal five"
+  expect spoken("2 −.5") == "two, minus decimal five"
   expect spoken("1-.5") == "one dash decimal five"
 }
 
 test "a number keeps its sign and its point after a bracket, a separator or an operator" {
   lead = each("(", "[", "“", "a,", "a;", "a:", "a/", "a=", "<", "a-")
-  expect spoken("{lead}-5") == "{lead} minus five"
+  expect spoken("{lead}-5") == "{lead} dash five"
+  expect spoken("{lead}−5") == "{lead} minus five"
   expect spoken("{lead}.5") == "{lead} decimal five"
-  expect spoken("(-5)") == "( minus five)"
-  expect spoken("50.2,-1.5") == "five zero decimal two, minus one decimal five"
+  expect spoken("(-5)") == "( dash five)"
+  expect spoken("50.2,-1.5") == "five zero decimal two, dash one decimal five"
 }
 
 test "the marks of other scripts are named too" {
   expect spoken(each("١٫٥", "１．５")) == "one decimal five"
   expect spoken(each("١٬٥", "１，５")) == "one comma five"
   expect spoken("１：５\u{ff0f}２") == "one colon five slash two"
-  expect spoken(each("−5", "－５")) == "minus five"
+  expect spoken("−5") == "minus five"
+  expect spoken("－５") == "dash five"
 }
 
 test "a mark that joins a word to a number isn't part of the number" {
   expect spoken("No.5") == "No. five"
   expect spoken("F-16") == "F- one six"
+  expect spoken("F−16") == "F− one six"
   expect spoken("help...5 aboard") == "help... five aboard"
 }
 

@@ -123,7 +123,10 @@ pub spec fn mark_reading(chars: [Char], at: Int) -> Word? {
       if is_slash(c) { return :plain("slash") }
     }
   } else if at == 0 or may_precede_number(chars[at - 1]) {
-    if is_negative_at(chars, at) { return :plain("minus") }
+    if is_negative_at(chars, at) {
+      return :plain(if c == '−' { "minus" } else { "dash" })
+    }
+
     if is_fraction_at(chars, at) { return :plain("decimal") }
   }
 
