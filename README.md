@@ -35,12 +35,12 @@ This is Sea Fox two, Sea Fox two, Sea Fox two, I spell: Sierra Echo Alfa, Foxtro
 Call sign Mike Kilo Lima Bravo seven
 Position five zero degrees one two decimal three four five minutes north, zero zero one degrees three zero decimal zero zero zero minutes west, at one one five five UTC
 Nature of distress: holed, one decimal five meters of water in the hull
-Persons aboard: one two
 Help wanted: not given
+Persons aboard: one two
 OVER
 ```
 
-demo/main.stet is a whole program to start from. The order differs a little from the ITU's, and a number that was typed as a word, such as "twelve", stays as it is. NOTES.md explains both.
+demo/main.stet is a whole program to start from. The parts come in the ITU's order, but for now MAYDAY and the name aren't repeated before the position. A number that was typed as a word, such as "twelve", stays as it is.
 
 A negative number that's typed with a hyphen is read with "dash", so "air -15" is "air dash one five". Only the true minus sign, − (U+2212), is read as "minus".
 
@@ -67,7 +67,7 @@ With either function and under any limit, a fix that's dated more than a minute 
 
 ## What's proved
 These hold for every script that either function returns.
-- The script's first line is MAYDAY, exactly three times. It has each of its eight parts once, in the fixed order.
+- The script's first line is MAYDAY, exactly three times. It has each of its eight parts once, in the order above, and each line has its own part's words after that part's lead. `Part.all` is in the same order.
 - Each part speaks exactly its own digits, in order, each as its own word. That covers the digits in typed text, the position, the time and age of the fix, and the persons aboard. None of the numerals 0 to 9 is left in the text. No word is added that reads a number as a whole, though the leads of the lines and the code words are only tested for that.
 - The name, the nature of the distress and the help wanted keep every letter that was typed, in order, at any length and in any script, once a character such as ½ or ⑫ is written out in digits. Their spaces and marks, such as "dash" and "decimal", are read as NOTES.md says.
 - No part adds the word "minus" unless its own text has the true minus sign in it, once it's written out in digits.

@@ -29,8 +29,8 @@ internal fn compose(call: Call, now: Moment, max_age: AgeLimit) -> Script {
     call_sign_line(call.call_sign),
     position_line(call.fix, now, max_age),
     text_line(:nature, call.nature),
-    persons_line(call.persons_aboard),
     text_line(:help, call.help_wanted),
+    persons_line(call.persons_aboard),
     Line(:closing, []),
   ])
 }
@@ -97,8 +97,8 @@ pub spec fn says_every_part(lines: [Line], call: Call, now: Moment, max_age: Dur
     and says_call_sign(lines[2].words, call.call_sign)
     and says_fix(lines[3].words, call.fix, now, max_age)
     and says_text(lines[4].words, call.nature)
-    and says_count(lines[5].words, call.persons_aboard)
-    and says_text(lines[6].words, call.help_wanted)
+    and says_text(lines[5].words, call.help_wanted)
+    and says_count(lines[6].words, call.persons_aboard)
     and lines[7].words.is_empty()
 }
 

@@ -8,8 +8,8 @@ pub table Part | lead: Str {
   call_sign    | "Call sign"
   position     | "Position"
   nature       | "Nature of distress:"
-  persons      | "Persons aboard:"
   help         | "Help wanted:"
+  persons      | "Persons aboard:"
   closing      | "OVER"
 }
 
@@ -19,6 +19,8 @@ pub type Line { pub readonly part: Part, internal readonly words: List<Word> }
 
 pub type Script { pub readonly lines: List<Line> }
   claim is_in_order(@lines)
+  // A program that steps through `Part.all` gets the same order.
+  claim every at, line in @lines { Int(line.part) == at }
 
 // Only this package can make a line or a script, so an importer can't forge one.
 internal fn Line.new(part: Part, take words: List<Word>) -> Line {
@@ -54,5 +56,5 @@ pub fn Script.text(self) -> Text {
 
 pub spec fn is_in_order(lines: [Line]) -> Bool {
   lines.map(line => line.part)
-    == [:opening, :name, :call_sign, :position, :nature, :persons, :help, :closing]
+    == [:opening, :name, :call_sign, :position, :nature, :help, :persons, :closing]
 }

@@ -39,10 +39,29 @@ test "a full call" {
       + "zero zero one degrees three zero decimal zero zero zero minutes west, "
       + "at one one five five UTC",
     "Nature of distress: holed, one decimal five meters of water in the hull",
-    "Persons aboard: one two",
     "Help wanted: pumps and a tow",
+    "Persons aboard: one two",
     "OVER",
   ]
+}
+
+test "the help wanted comes before the persons aboard, in the whole text and a part at a time" {
+  call = Call { name: "Tern", nature: "fire", help_wanted: "a tow", persons_aboard: 4 }
+  expected: List<Text> = [
+    "MAYDAY, MAYDAY, MAYDAY",
+    "This is Tern, Tern, Tern",
+    "Call sign not given",
+    "Position not given",
+    "Nature of distress: fire",
+    "Help wanted: a tow",
+    "Persons aboard: four",
+    "OVER",
+  ]
+
+  written = each(script(call, noon, 0s), script_allowing_stale_fix(call, noon, 0s))
+  expect written.text() == expected.join("\n")
+  expect written.lines.map(line => line.text()) == expected
+  expect written.lines.map(line => line.part) == Part.all
 }
 
 test "every missing part gets a note" {
@@ -54,8 +73,8 @@ test "every missing part gets a note" {
     Call sign not given
     Position not given
     Nature of distress: not given
-    Persons aboard: not given
     Help wanted: not given
+    Persons aboard: not given
     OVER
     """
 }
