@@ -17,10 +17,10 @@ fn main() {
     persons_aboard: 12,
   }
 
-  // If the fix is too old, make the call without it.
+  // If the fix is refused, give it with a warning. Rescuers can search from a last known position.
   script = distress_call.script(call, now, max_fix_age: 10m) catch refusal {
     Log.line("{refusal}")
-    distress_call.script(Call { ..call, fix: none }, now, max_fix_age: 10m)
+    distress_call.script_allowing_stale_fix(call, now, max_fix_age: 10m)
   }
 
   Console.print(script.text())
@@ -61,6 +61,15 @@ limits
   nobody may use marine/distress_call.script_allowing_stale_fix
 ```
 
+A program that bans it has to make a refused call without its fix, so the script says "Position not given":
+
+```stet
+script = distress_call.script(call, now, max_fix_age: 10m) catch refusal {
+  Log.line("{refusal}")
+  distress_call.script(Call { ..call, fix: none }, now, max_fix_age: 10m)
+}
+```
+
 The ban doesn't stop your code from passing a long limit or the wrong time.
 
 With either function and under any limit, a fix that's dated more than a minute ahead of `now` ends with "warning, the age of this fix is unknown".
@@ -89,7 +98,7 @@ The proofs rely on the `unicode` package to say which characters are letters, di
 - Which digits a character such as ½ or ⑫ stands for, and which plain letters one such as É or ﬁ is spelled as. Tests try every such character, and check that none is written out with a minus sign.
 - How the code words are written.
 - That typed text can't add a line to the script, or leave another script's decimal digits in it. A test tries every character that Unicode has assigned.
-- That the ban works.
+- That the ban works, and that the examples on this page do what it says.
 
 ## What's checked at run time
 The ranges of a latitude, a longitude, a count and an age limit are checked as they're made. One that's out of range is the caller's bug, and panics, so give numbers from a receiver to `from_degrees`. It's proved that no latitude over 90 degrees, longitude over 180 or minutes of 60 or more can pass that check.

@@ -3,11 +3,11 @@ import distress_call { Call, Fix, Position }
 
 const max_fix_age = 10m
 
-// A refusal shouldn't leave a skipper with nothing to say, so this makes the call without its fix.
+// Rescuers can search from a last known position, so a fix that's refused is given with a warning.
 fn print_call(call: Call, now: Moment) {
   script = distress_call.script(call, now, max_fix_age) catch refusal {
-    Console.print("(Leaving out the position, because {refusal}.)")
-    distress_call.script(Call { ..call, fix: none }, now, max_fix_age)
+    Console.print("(Giving the position with a warning, because {refusal}.)")
+    distress_call.script_allowing_stale_fix(call, now, max_fix_age)
   }
 
   Console.print(script.text())
