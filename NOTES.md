@@ -5,16 +5,22 @@ None.
 
 ## Rules that must always hold
 1. Every digit of every number is spoken, in order, as its own word. No number is read as a whole.
-2. The parts always come in the ITU's order, each with its own words after its lead: opening, name, call sign, position, nature of distress, help wanted, persons aboard, OVER. That holds for the whole text, and for a part at a time. The opening is MAYDAY three times.
-3. A part that I left out gets a spoken note. It's never skipped in silence, and a part that I gave is never taken for a missing one.
+2. Each kind of call opens with its own signal three times, and has each of its parts once, in the ITU's order, each with its own words after its lead. That holds for the whole text, and for a part at a time.
+   - MAYDAY: opening, name, call sign, MMSI, heading, position, nature of distress, help wanted, persons aboard, other information, OVER.
+   - PAN-PAN: opening, station, name, call sign, MMSI, position, nature of urgency, help wanted, persons aboard, other information, OVER.
+   - MAYDAY RELAY: opening, station, my name, my call sign, my MMSI, and then a MAYDAY's heading and all that follows it, about the other vessel.
+3. A part that I left out gets a spoken note, or for the station, "All stations, all stations, all stations". It's never skipped in silence, and a part that I gave is never taken for a missing one.
 4. A position is never spoken without its hemisphere words, or with the wrong ones.
-5. A fix that's older than my limit is refused, unless I use the marked option, which I can ban.
+5. A fix that's older than my limit is refused in every kind of call, unless I use the marked option, which I can ban.
 6. A stale fix that's let through says its age, and never sounds fresher than it is.
 7. Nothing but the time of its fix gets a call refused.
 8. No word that I typed is lost or cut short.
 9. A position is always on the earth.
 10. A fix that's dated more than a minute ahead is never spoken without "warning, the age of this fix is unknown", whatever my limit, with or without the option.
 11. The script never adds a "minus" unless I typed the true minus sign, − (U+2212).
+12. In a relay, the two vessels are never mixed up. Nothing of mine is spoken in the heading or fills a gap there, and nothing of theirs comes before it.
+13. The script never adds "MAYDAY" or "distress" to a PAN-PAN. A word that I typed myself is kept.
+14. A plain MAYDAY can't be given a station, and only a relay can be given a second vessel.
 
 ## Other rules that a user would notice
 - Text with no letter or number in it, such as "?", an accent on its own or a symbol such as 🔥, counts as missing. A character that Unicode doesn't define counts as a letter.
@@ -28,6 +34,11 @@ None.
 - In spelling, an accented or full-width letter is spelled as its plain letter, and one such as ﬁ, Ĳ or Ⅱ as each of its letters. Common marks are named, and a character with no code word, such as Æ, Ø, Ł, ß or ™, is kept as it was written.
 - Latitude has two digits of degrees and longitude has three, and minutes always have two digits and three decimals. In decimal degrees, 0 is north or east.
 - The name is said three times, and then spelled once if that's asked for. The call sign is always spelled. The call ends with OVER.
+- The station is said three times, as a name is, with no lead. It's never spelled.
+- The heading is "MAYDAY NAME, call sign SIGN, MMSI NUMBER", each with the same words as in its own line, including any note or warning. The name is said once. It's only spelled there in a relay, if that's asked for of the other vessel.
+- An MMSI that's exactly nine digits, ignoring spaces and dashes, is read in three groups of three. Any dash is ignored, and so is the true minus sign. The digits may be of any script, and a character such as ⑫ counts as the digits that it stands for.
+- Any other MMSI is spelled as a call sign is, and followed by "warning, this MMSI may be wrong".
+- Other information is read as the help wanted is.
 - The time of the fix is spoken as its hour and minute in UTC, with the seconds dropped.
 - A fix's age is spoken in hours and minutes, rounded up to the minute. A fix that's a day old or more says its age even if the limit allows it, since no date is spoken.
 - A fix that's dated ahead is refused only if it's further ahead than the age limit. If the option lets it through, it has the warning that its age is unknown, even under a limit of less than a minute. Any other fix that's ahead by a minute or less has no warning.
