@@ -37,6 +37,7 @@ Position five zero degrees one two decimal three four five minutes north, zero z
 Nature of distress: holed, one decimal five meters of water in the hull
 Help wanted: not given
 Persons aboard: one two
+Other information: not given
 OVER
 ```
 
@@ -46,7 +47,7 @@ A negative number that's typed with a hyphen is read with "dash", so "air -15" i
 
 | Name | What it is |
 |-|-|
-| `Call` | `name`, `spell_name`, `call_sign`, `fix`, `nature`, `persons_aboard` and `help_wanted`. Any of them can be left out. |
+| `Call` | `name`, `spell_name`, `call_sign`, `fix`, `nature`, `persons_aboard`, `help_wanted` and `other_information`. Any of them can be left out. |
 | `script(call, now, max_fix_age)` | Returns a `Script`. It fails with `:stale_fix(age)` if the fix is older than the limit, and `:future_fix(lead)` if it's dated further ahead than that. |
 | `script_allowing_stale_fix(call, now, max_fix_age)` | The same, but it lets those fixes through with a warning. |
 | `Script.text()` | The whole script. To show a part at a time, use `lines`, each of which has a `part` and a `text()`. |

@@ -16,6 +16,7 @@ pub data Call {
   nature: Text = "",
   persons_aboard: Size? = none,
   help_wanted: Text = "",
+  other_information: Text = "",
 }
 
 // This doesn't refuse a stale fix, so it mustn't be offered to importers except as an opt-out.
@@ -31,6 +32,7 @@ internal fn compose(call: Call, now: Moment, max_age: AgeLimit) -> Script {
     text_line(:nature, call.nature),
     text_line(:help, call.help_wanted),
     persons_line(call.persons_aboard),
+    text_line(:other_information, call.other_information),
     Line(:closing, []),
   ])
 }
@@ -91,7 +93,7 @@ fn missing(part: Part) -> Line { Line(part, [:plain("not given")]) }
 
 // Whether each part has exactly its own words, in order, or else a note that it's missing.
 pub spec fn says_every_part(lines: [Line], call: Call, now: Moment, max_age: Duration) -> Bool {
-  lines.size == 8
+  lines.size == 9
     and lines[0].words.is_empty()
     and says_name(lines[1].words, call.name, call.spell_name)
     and says_call_sign(lines[2].words, call.call_sign)
@@ -99,7 +101,8 @@ pub spec fn says_every_part(lines: [Line], call: Call, now: Moment, max_age: Dur
     and says_text(lines[4].words, call.nature)
     and says_text(lines[5].words, call.help_wanted)
     and says_count(lines[6].words, call.persons_aboard)
-    and lines[7].words.is_empty()
+    and says_text(lines[7].words, call.other_information)
+    and lines[8].words.is_empty()
 }
 
 // Whether the rescuers are told that nobody knows the age of a fix that's over a minute ahead. This
@@ -119,6 +122,7 @@ pub spec fn adds_no_minus(lines: [Line], call: Call) -> Bool {
       :name => chars_of(call.name).has('−')
       :nature => chars_of(call.nature).has('−')
       :help => chars_of(call.help_wanted).has('−')
+      :other_information => chars_of(call.other_information).has('−')
       else => false
     }
   }

@@ -2,15 +2,16 @@
 
 import ./speech { Word, has_no_numeral, is_speakable }
 
-pub table Part | lead: Str {
-  opening      | "MAYDAY, MAYDAY, MAYDAY"
-  name         | "This is"
-  call_sign    | "Call sign"
-  position     | "Position"
-  nature       | "Nature of distress:"
-  help         | "Help wanted:"
-  persons      | "Persons aboard:"
-  closing      | "OVER"
+pub table Part      | lead: Str {
+  opening           | "MAYDAY, MAYDAY, MAYDAY"
+  name              | "This is"
+  call_sign         | "Call sign"
+  position          | "Position"
+  nature            | "Nature of distress:"
+  help              | "Help wanted:"
+  persons           | "Persons aboard:"
+  other_information | "Other information:"
+  closing           | "OVER"
 }
 
 // What's said for a part is its lead, and then the words.
@@ -55,6 +56,15 @@ pub fn Script.text(self) -> Text {
 }
 
 pub spec fn is_in_order(lines: [Line]) -> Bool {
-  lines.map(line => line.part)
-    == [:opening, :name, :call_sign, :position, :nature, :help, :persons, :closing]
+  lines.map(line => line.part) == [
+    :opening,
+    :name,
+    :call_sign,
+    :position,
+    :nature,
+    :help,
+    :persons,
+    :other_information,
+    :closing,
+  ]
 }

@@ -20,6 +20,7 @@ fn full_call() -> Call {
     nature: "holed, 1.5 meters of water in the hull",
     persons_aboard: 12,
     help_wanted: "pumps and a tow",
+    other_information: "liferaft for 6",
   }
 }
 
@@ -41,6 +42,7 @@ test "a full call" {
     "Nature of distress: holed, one decimal five meters of water in the hull",
     "Help wanted: pumps and a tow",
     "Persons aboard: one two",
+    "Other information: liferaft for six",
     "OVER",
   ]
 }
@@ -55,6 +57,7 @@ test "the help wanted comes before the persons aboard, in the whole text and a p
     "Nature of distress: fire",
     "Help wanted: a tow",
     "Persons aboard: four",
+    "Other information: not given",
     "OVER",
   ]
 
@@ -66,7 +69,15 @@ test "the help wanted comes before the persons aboard, in the whole text and a p
 
 test "every missing part gets a note" {
   blank = each("", " \n", "?", "\u{301}")
-  call = Call { name: blank, spell_name: true, call_sign: blank, nature: blank, help_wanted: blank }
+  call = Call {
+    name: blank,
+    spell_name: true,
+    call_sign: blank,
+    nature: blank,
+    help_wanted: blank,
+    other_information: blank,
+  }
+
   expect text_of(call) == """
     MAYDAY, MAYDAY, MAYDAY
     This is a vessel, name not given
@@ -75,6 +86,7 @@ test "every missing part gets a note" {
     Nature of distress: not given
     Help wanted: not given
     Persons aboard: not given
+    Other information: not given
     OVER
     """
 }
@@ -128,8 +140,13 @@ test "the true minus sign is read as minus, unless it's between two digits" {
 
 test "typed text can't add a line, or leave a numeral to be read whole" (call: Call) {
   text = text_of(call)
-  expect text.lines().size == 8
+  expect text.lines().size == 9
   expect not text.char_list().any(c => unicode.is_digit(c))
+}
+
+test "other information is read as the help wanted is" (text: Text) {
+  expect line_of(Call { other_information: text }, :other_information)
+    == "Other information:" + line_of(Call { help_wanted: text }, :help).trim_prefix("Help wanted:")
 }
 
 test "the time of a fix agrees with the calendar's" (seconds: i32) {
