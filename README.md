@@ -12,6 +12,7 @@ fn main() {
     name: "Sea Fox 2",
     spell_name: true,
     call_sign: "MKLB7",
+    mmsi: "235012345",
     fix: Fix { position: Position.from_degrees(50.20575, -1.5), taken_at: now - 2m },
     nature: "holed, 1.5 meters of water in the hull",
     persons_aboard: 12,
@@ -33,6 +34,7 @@ At 11:57 UTC, that prints:
 MAYDAY, MAYDAY, MAYDAY
 This is Sea Fox two, Sea Fox two, Sea Fox two, I spell: Sierra Echo Alfa, Foxtrot Oscar X-ray, two
 Call sign Mike Kilo Lima Bravo seven
+MMSI two three five, zero one two, three four five
 Position five zero degrees one two decimal three four five minutes north, zero zero one degrees three zero decimal zero zero zero minutes west, at one one five five UTC
 Nature of distress: holed, one decimal five meters of water in the hull
 Help wanted: not given
@@ -47,7 +49,7 @@ A negative number that's typed with a hyphen is read with "dash", so "air -15" i
 
 | Name | What it is |
 |-|-|
-| `Call` | `name`, `spell_name`, `call_sign`, `fix`, `nature`, `persons_aboard`, `help_wanted` and `other_information`. Any of them can be left out. |
+| `Call` | `name`, `spell_name`, `call_sign`, `mmsi`, `fix`, `nature`, `persons_aboard`, `help_wanted` and `other_information`. Any of them can be left out. |
 | `script(call, now, max_fix_age)` | Returns a `Script`. It fails with `:stale_fix(age)` if the fix is older than the limit, and `:future_fix(lead)` if it's dated further ahead than that. |
 | `script_allowing_stale_fix(call, now, max_fix_age)` | The same, but it lets those fixes through with a warning. |
 | `Script.text()` | The whole script. To show a part at a time, use `lines`, each of which has a `part` and a `text()`. |

@@ -1,6 +1,7 @@
 // What's known of a distress, and the line that each part of it becomes.
 
 import ./fix { AgeLimit, Fix, is_reading_of }
+import ./mmsi { is_mmsi_reading }
 import ./phrase { Phrase }
 import ./phrase_rules { chars_of, digits_written, is_blank, reading, tidied }
 import ./script { Line, Part, Script }
@@ -12,6 +13,7 @@ pub data Call {
   name: Text = "",
   spell_name: Bool = false,
   call_sign: Text = "",
+  mmsi: Text = "",
   fix: Fix? = none,
   nature: Text = "",
   persons_aboard: Size? = none,
@@ -28,6 +30,7 @@ internal fn compose(call: Call, now: Moment, max_age: AgeLimit) -> Script {
     Line(:opening, []),
     name_line(call.name, call.spell_name),
     call_sign_line(call.call_sign),
+    mmsi_line(call.mmsi),
     position_line(call.fix, now, max_age),
     text_line(:nature, call.nature),
     text_line(:help, call.help_wanted),
@@ -65,6 +68,13 @@ fn call_sign_line(call_sign: Str) -> Line {
   Line(:call_sign, words)
 }
 
+fn mmsi_line(text: Str) -> Line {
+  claim result.part is :mmsi and says_mmsi(result.words, text)
+
+  typed = Phrase.of(text) else return missing(:mmsi)
+  Line(:mmsi, mmsi.spoken(typed))
+}
+
 fn position_line(given: Fix?, now: Moment, max_age: AgeLimit) -> Line {
   claim result.part is :position and says_fix(result.words, given, now, max_age)
 
@@ -93,16 +103,17 @@ fn missing(part: Part) -> Line { Line(part, [:plain("not given")]) }
 
 // Whether each part has exactly its own words, in order, or else a note that it's missing.
 pub spec fn says_every_part(lines: [Line], call: Call, now: Moment, max_age: Duration) -> Bool {
-  lines.size == 9
+  lines.size == 10
     and lines[0].words.is_empty()
     and says_name(lines[1].words, call.name, call.spell_name)
     and says_call_sign(lines[2].words, call.call_sign)
-    and says_fix(lines[3].words, call.fix, now, max_age)
-    and says_text(lines[4].words, call.nature)
-    and says_text(lines[5].words, call.help_wanted)
-    and says_count(lines[6].words, call.persons_aboard)
-    and says_text(lines[7].words, call.other_information)
-    and lines[8].words.is_empty()
+    and says_mmsi(lines[3].words, call.mmsi)
+    and says_fix(lines[4].words, call.fix, now, max_age)
+    and says_text(lines[5].words, call.nature)
+    and says_text(lines[6].words, call.help_wanted)
+    and says_count(lines[7].words, call.persons_aboard)
+    and says_text(lines[8].words, call.other_information)
+    and lines[9].words.is_empty()
 }
 
 // Whether the rescuers are told that nobody knows the age of a fix that's over a minute ahead. This
@@ -154,6 +165,11 @@ spec fn says_call_sign(words: [Word], text: Str) -> Bool {
   not words.is_empty()
     and is_spelling_of(words, tidied(chars_of(text)))
     and digits_spoken(words) == digits_written(text)
+}
+
+spec fn says_mmsi(words: [Word], text: Str) -> Bool {
+  if is_blank(text) { return is_note(words) }
+  is_mmsi_reading(words, tidied(chars_of(text))) and digits_spoken(words) == digits_written(text)
 }
 
 spec fn says_fix(words: [Word], given: Fix?, now: Moment, max_age: Duration) -> Bool {

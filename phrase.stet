@@ -117,7 +117,7 @@ fn Phrase.starts_word(self, at: Size) -> Bool {
 }
 
 // Keyboards that type another script's digits type its marks too.
-fn plain_mark(c: Char) -> Char {
+pub fn plain_mark(c: Char) -> Char {
   match c {
     '．' | '٫' => '.'
     '，' | '٬' => ','

@@ -158,7 +158,7 @@ spec fn may_precede_number(c: Char) -> Bool {
     or unicode.category(c) is :open_punctuation | :initial_punctuation | :math_symbol
 }
 
-spec fn is_dash(c: Char) -> Bool { c == '−' or unicode.category(c) is :dash_punctuation }
+pub spec fn is_dash(c: Char) -> Bool { c == '−' or unicode.category(c) is :dash_punctuation }
 spec fn is_comma(c: Char) -> Bool { c is ',' | '，' | '٬' }
 spec fn is_colon(c: Char) -> Bool { c is ':' | '：' }
 spec fn is_slash(c: Char) -> Bool { c is '/' | '\u{ff0f}' }

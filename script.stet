@@ -6,6 +6,7 @@ pub table Part      | lead: Str {
   opening           | "MAYDAY, MAYDAY, MAYDAY"
   name              | "This is"
   call_sign         | "Call sign"
+  mmsi              | "MMSI"
   position          | "Position"
   nature            | "Nature of distress:"
   help              | "Help wanted:"
@@ -60,6 +61,7 @@ pub spec fn is_in_order(lines: [Line]) -> Bool {
     :opening,
     :name,
     :call_sign,
+    :mmsi,
     :position,
     :nature,
     :help,

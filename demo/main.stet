@@ -19,6 +19,7 @@ fn main() {
     name: "Sea Fox 2",
     spell_name: true,
     call_sign: "MKLB7",
+    mmsi: "235012345",
     fix: Fix { position: Position.from_degrees(50.20575, -1.5), taken_at: now - 2m },
     nature: "holed, 1.5 meters of water in the hull",
     persons_aboard: 12,

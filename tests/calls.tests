@@ -1,6 +1,6 @@
 // These tests see the package as an importer does.
 import distress_call {
-  AgeLimit, Call, Fix, Part, Position, Refusal, script, script_allowing_stale_fix,
+  AgeLimit, Call, Fix, Part, Position, Refusal, Script, script, script_allowing_stale_fix,
 }
 import time
 import unicode
@@ -16,6 +16,7 @@ fn full_call() -> Call {
   Call {
     name: "Sea Fox 2",
     call_sign: "MKLB7",
+    mmsi: "235012345",
     fix: fix_at(noon - 5m),
     nature: "holed, 1.5 meters of water in the hull",
     persons_aboard: 12,
@@ -28,7 +29,12 @@ fn full_call() -> Call {
 fn text_of(call: Call) -> Text { script(call, call.fix?.taken_at else noon, 0s).text() }
 
 fn line_of(call: Call, part: Part) -> Text {
-  script(call, call.fix?.taken_at else noon, 0s).lines[Int(part)].text()
+  line_in(script(call, call.fix?.taken_at else noon, 0s), part)
+}
+
+fn line_in(written: Script, part: Part) -> Text {
+  line = written.lines.first_where(line => line.part == part) else panic("it has no {part}")
+  line.text()
 }
 
 test "a full call" {
@@ -36,6 +42,7 @@ test "a full call" {
     "MAYDAY, MAYDAY, MAYDAY",
     "This is Sea Fox two, Sea Fox two, Sea Fox two",
     "Call sign Mike Kilo Lima Bravo seven",
+    "MMSI two three five, zero one two, three four five",
     "Position five zero degrees one two decimal three four five minutes north, "
       + "zero zero one degrees three zero decimal zero zero zero minutes west, "
       + "at one one five five UTC",
@@ -53,6 +60,7 @@ test "the help wanted comes before the persons aboard, in the whole text and a p
     "MAYDAY, MAYDAY, MAYDAY",
     "This is Tern, Tern, Tern",
     "Call sign not given",
+    "MMSI not given",
     "Position not given",
     "Nature of distress: fire",
     "Help wanted: a tow",
@@ -73,6 +81,7 @@ test "every missing part gets a note" {
     name: blank,
     spell_name: true,
     call_sign: blank,
+    mmsi: blank,
     nature: blank,
     help_wanted: blank,
     other_information: blank,
@@ -82,6 +91,7 @@ test "every missing part gets a note" {
     MAYDAY, MAYDAY, MAYDAY
     This is a vessel, name not given
     Call sign not given
+    MMSI not given
     Position not given
     Nature of distress: not given
     Help wanted: not given
@@ -140,7 +150,7 @@ test "the true minus sign is read as minus, unless it's between two digits" {
 
 test "typed text can't add a line, or leave a numeral to be read whole" (call: Call) {
   text = text_of(call)
-  expect text.lines().size == 9
+  expect text.lines().size == 10
   expect not text.char_list().any(c => unicode.is_digit(c))
 }
 
@@ -174,7 +184,7 @@ test "a fix may be ahead of the clock, but by no more than the limit" {
 
 test "a call that's refused can be made without its fix" {
   call = Call { ..full_call(), fix: none }
-  expect script(call, noon + 100h, 10m).lines[3].text() == "Position not given"
+  expect line_in(script(call, noon + 100h, 10m), :position) == "Position not given"
 }
 
 test "a refusal says what's wrong" {
@@ -185,7 +195,8 @@ test "a refusal says what's wrong" {
 
 // Returns what's said after the time of a fix that's let through.
 fn warning_at(age: Duration, limit: AgeLimit) -> Text {
-  line = script_allowing_stale_fix(Call { fix: fix_at(noon) }, noon + age, limit).lines[3].text()
+  line =
+    line_in(script_allowing_stale_fix(Call { fix: fix_at(noon) }, noon + age, limit), :position)
   line.strip_prefix(line_of(Call { fix: fix_at(noon) }, :position))
     else panic("the position changed")
 }
@@ -211,8 +222,8 @@ test "a fix from the future that's let through doesn't pass for a fresh one" {
 // The position's line at noon, for a fix that's dated `lead` ahead. It's the same with the option.
 fn position_ahead(lead: Duration, limit: AgeLimit) -> Text {
   call = Call { fix: Fix { position: Position.from_degrees(50.2, -1.5), taken_at: noon + lead } }
-  line = script(call, noon, limit).lines[3].text()
-  expect script_allowing_stale_fix(call, noon, limit).lines[3].text() == line
+  line = line_in(script(call, noon, limit), :position)
+  expect line_in(script_allowing_stale_fix(call, noon, limit), :position) == line
   line
 }
 
@@ -238,8 +249,7 @@ test "a fix that's further ahead than a limit of under a minute keeps its warnin
 
 test "a fix that's a day old says so, whatever the limit" {
   expect warning_at(24h - 1s, 48h) == ""
-  expect script(Call { fix: fix_at(noon) }, noon + 24h, 48h).lines[3]
-    .text()
+  expect line_in(script(Call { fix: fix_at(noon) }, noon + 24h, 48h), :position)
     .ends_with("UTC, warning, this fix is two four hours zero minutes old")
 }
 
