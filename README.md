@@ -35,6 +35,7 @@ MAYDAY, MAYDAY, MAYDAY
 This is Sea Fox two, Sea Fox two, Sea Fox two, I spell: Sierra Echo Alfa, Foxtrot Oscar X-ray, two
 Call sign Mike Kilo Lima Bravo seven
 MMSI two three five, zero one two, three four five
+MAYDAY Sea Fox two, call sign Mike Kilo Lima Bravo seven, MMSI two three five, zero one two, three four five
 Position five zero degrees one two decimal three four five minutes north, zero zero one degrees three zero decimal zero zero zero minutes west, at one one five five UTC
 Nature of distress: holed, one decimal five meters of water in the hull
 Help wanted: not given
@@ -43,7 +44,7 @@ Other information: not given
 OVER
 ```
 
-demo/main.stet is a whole program to start from. The parts come in the ITU's order, but for now MAYDAY and the name aren't repeated before the position. A number that was typed as a word, such as "twelve", stays as it is.
+demo/main.stet is a whole program to start from. The parts come in the ITU's order. A number that was typed as a word, such as "twelve", stays as it is.
 
 A negative number that's typed with a hyphen is read with "dash", so "air -15" is "air dash one five". Only the true minus sign, − (U+2212), is read as "minus".
 

@@ -5,7 +5,7 @@ import ./mmsi { is_mmsi_reading }
 import ./phrase { Phrase }
 import ./phrase_rules { chars_of, digits_written, is_blank, reading, tidied }
 import ./script { Line, Part, Script }
-import ./speech { Word, digit_words, digits_of, digits_spoken, number, says_minus }
+import ./speech { Word, digit_words, digits_of, digits_spoken, is_speakable, number, says_minus }
 import ./spelling { is_spelling_of, spelled, spelling_is_never_silent }
 
 // Any part may be left out, since a call with a gap in it is better than no call.
@@ -21,6 +21,11 @@ pub data Call {
   other_information: Text = "",
 }
 
+// A vessel, as the heading identifies it.
+pub data Vessel { name: Text = "", call_sign: Text = "", mmsi: Text = "" }
+
+const name_note = "a vessel, name not given"
+
 // This doesn't refuse a stale fix, so it mustn't be offered to importers except as an opt-out.
 internal fn compose(call: Call, now: Moment, max_age: AgeLimit) -> Script {
   claim says_every_part(result.lines, call, now, max_age)
@@ -31,6 +36,7 @@ internal fn compose(call: Call, now: Moment, max_age: AgeLimit) -> Script {
     name_line(call.name, call.spell_name),
     call_sign_line(call.call_sign),
     mmsi_line(call.mmsi),
+    heading_line(Vessel { name: call.name, call_sign: call.call_sign, mmsi: call.mmsi }),
     position_line(call.fix, now, max_age),
     text_line(:nature, call.nature),
     text_line(:help, call.help_wanted),
@@ -44,7 +50,7 @@ fn name_line(name: Str, spell: Bool) -> Line {
   claim result.part is :name and says_name(result.words, name, spell)
   claim if says_minus(result.words) { chars_of(name).has('−') }
 
-  typed = Phrase.of(name) else return Line(:name, [:plain("a vessel, name not given")])
+  typed = Phrase.of(name) else return Line(:name, [:plain(name_note)])
   once = typed.spoken()
   var words = once + [:attached(",")] + once + [:attached(",")] + once
   spec digits = digits_written(name)
@@ -75,6 +81,31 @@ fn mmsi_line(text: Str) -> Line {
   Line(:mmsi, mmsi.spoken(typed))
 }
 
+// This is given nothing but the vessel in distress, so no other's details can get into it.
+fn heading_line(vessel: Vessel) -> Line {
+  claim result.part is :heading and says_heading(result.words, vessel)
+  claim if says_minus(result.words) { chars_of(vessel.name).has('−') }
+
+  name = name_once(vessel.name)
+  call_sign = call_sign_line(vessel.call_sign).words
+  identity = mmsi_line(vessel.mmsi).words
+  words = name
+    + [:attached(","), :plain("call sign")]
+    + call_sign
+    + [:attached(","), :plain("MMSI")]
+    + identity
+  Line(:heading, words)
+}
+
+fn name_once(name: Str) -> List<Word> {
+  claim says_name_once(result, name)
+  claim is_speakable(result)
+  claim if says_minus(result) { chars_of(name).has('−') }
+
+  typed = Phrase.of(name) else return [:plain(name_note)]
+  typed.spoken()
+}
+
 fn position_line(given: Fix?, now: Moment, max_age: AgeLimit) -> Line {
   claim result.part is :position and says_fix(result.words, given, now, max_age)
 
@@ -103,17 +134,22 @@ fn missing(part: Part) -> Line { Line(part, [:plain("not given")]) }
 
 // Whether each part has exactly its own words, in order, or else a note that it's missing.
 pub spec fn says_every_part(lines: [Line], call: Call, now: Moment, max_age: Duration) -> Bool {
-  lines.size == 10
+  lines.size == 11
     and lines[0].words.is_empty()
     and says_name(lines[1].words, call.name, call.spell_name)
     and says_call_sign(lines[2].words, call.call_sign)
     and says_mmsi(lines[3].words, call.mmsi)
-    and says_fix(lines[4].words, call.fix, now, max_age)
-    and says_text(lines[5].words, call.nature)
-    and says_text(lines[6].words, call.help_wanted)
-    and says_count(lines[7].words, call.persons_aboard)
-    and says_text(lines[8].words, call.other_information)
-    and lines[9].words.is_empty()
+    and says_heading(lines[4].words, Vessel {
+      name: call.name,
+      call_sign: call.call_sign,
+      mmsi: call.mmsi,
+    })
+    and says_fix(lines[5].words, call.fix, now, max_age)
+    and says_text(lines[6].words, call.nature)
+    and says_text(lines[7].words, call.help_wanted)
+    and says_count(lines[8].words, call.persons_aboard)
+    and says_text(lines[9].words, call.other_information)
+    and lines[10].words.is_empty()
 }
 
 // Whether the rescuers are told that nobody knows the age of a fix that's over a minute ahead. This
@@ -130,7 +166,7 @@ pub spec fn warns_of_wrong_clock(lines: [Line], call: Call, now: Moment) -> Bool
 pub spec fn adds_no_minus(lines: [Line], call: Call) -> Bool {
   every line in lines {
     not says_minus(line.words) or match line.part {
-      :name => chars_of(call.name).has('−')
+      :name | :heading => chars_of(call.name).has('−')
       :nature => chars_of(call.nature).has('−')
       :help => chars_of(call.help_wanted).has('−')
       :other_information => chars_of(call.other_information).has('−')
@@ -153,6 +189,31 @@ spec fn says_name(words: [Word], name: Str, spell: Bool) -> Bool {
   }
 
   says_words and digits_spoken(words) == digits + digits + digits + if spell { digits } else { [] }
+}
+
+// Whether the words are the vessel's name, call sign and MMSI, and nothing else.
+spec fn says_heading(words: [Word], vessel: Vessel) -> Bool {
+  any name_end in 0..words.size {
+    any sign_end in name_end + 2..words.size - 1 {
+      is_heading_split(words, name_end, sign_end, vessel)
+    }
+  }
+}
+
+spec fn is_heading_split(words: [Word], name_end: Int, sign_end: Int, vessel: Vessel) -> Bool {
+  0 <= name_end
+    and name_end + 2 <= sign_end
+    and sign_end + 2 <= words.size
+    and says_name_once(words[..name_end], vessel.name)
+    and words[name_end..name_end + 2] == [Word.attached(","), :plain("call sign")]
+    and says_call_sign(words[name_end + 2..sign_end], vessel.call_sign)
+    and words[sign_end..sign_end + 2] == [Word.attached(","), :plain("MMSI")]
+    and says_mmsi(words[sign_end + 2..], vessel.mmsi)
+}
+
+spec fn says_name_once(words: [Word], name: Str) -> Bool {
+  if is_blank(name) { return words == [:plain("a vessel, name not given")] }
+  words == reading(tidied(chars_of(name))) and digits_spoken(words) == digits_written(name)
 }
 
 spec fn says_text(words: [Word], text: Str) -> Bool {

@@ -7,6 +7,7 @@ pub table Part      | lead: Str {
   name              | "This is"
   call_sign         | "Call sign"
   mmsi              | "MMSI"
+  heading           | "MAYDAY"
   position          | "Position"
   nature            | "Nature of distress:"
   help              | "Help wanted:"
@@ -62,6 +63,7 @@ pub spec fn is_in_order(lines: [Line]) -> Bool {
     :name,
     :call_sign,
     :mmsi,
+    :heading,
     :position,
     :nature,
     :help,

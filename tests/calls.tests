@@ -43,6 +43,8 @@ test "a full call" {
     "This is Sea Fox two, Sea Fox two, Sea Fox two",
     "Call sign Mike Kilo Lima Bravo seven",
     "MMSI two three five, zero one two, three four five",
+    "MAYDAY Sea Fox two, call sign Mike Kilo Lima Bravo seven, "
+      + "MMSI two three five, zero one two, three four five",
     "Position five zero degrees one two decimal three four five minutes north, "
       + "zero zero one degrees three zero decimal zero zero zero minutes west, "
       + "at one one five five UTC",
@@ -61,6 +63,7 @@ test "the help wanted comes before the persons aboard, in the whole text and a p
     "This is Tern, Tern, Tern",
     "Call sign not given",
     "MMSI not given",
+    "MAYDAY Tern, call sign not given, MMSI not given",
     "Position not given",
     "Nature of distress: fire",
     "Help wanted: a tow",
@@ -92,6 +95,7 @@ test "every missing part gets a note" {
     This is a vessel, name not given
     Call sign not given
     MMSI not given
+    MAYDAY a vessel, name not given, call sign not given, MMSI not given
     Position not given
     Nature of distress: not given
     Help wanted: not given
@@ -150,7 +154,7 @@ test "the true minus sign is read as minus, unless it's between two digits" {
 
 test "typed text can't add a line, or leave a numeral to be read whole" (call: Call) {
   text = text_of(call)
-  expect text.lines().size == 10
+  expect text.lines().size == 11
   expect not text.char_list().any(c => unicode.is_digit(c))
 }
 
