@@ -1,15 +1,16 @@
-// What's known of a distress, and the line that each part of it becomes.
+// What's known of an emergency, and the line that each part of it becomes.
 
 import ./fix { AgeLimit, Fix, is_reading_of }
 import ./mmsi { is_mmsi_reading }
 import ./phrase { Phrase }
 import ./phrase_rules { chars_of, digits_written, is_blank, reading, tidied }
-import ./script { Line, Part, Script }
+import ./script { Line, Part, Script, is_mayday, is_pan_pan }
 import ./speech { Word, digit_words, digits_of, digits_spoken, is_speakable, number, says_minus }
 import ./spelling { is_spelling_of, spelled, spelling_is_never_silent }
 
 // Any part may be left out, since a call with a gap in it is better than no call.
 pub data Call {
+  kind: Kind = :mayday,
   name: Text = "",
   spell_name: Bool = false,
   call_sign: Text = "",
@@ -21,6 +22,9 @@ pub data Call {
   other_information: Text = "",
 }
 
+// A plain MAYDAY is for everyone, so it has no station. An empty station calls all stations.
+pub type Kind = mayday | pan_pan(station: Text)
+
 // A vessel, as the heading identifies it.
 pub data Vessel { name: Text = "", call_sign: Text = "", mmsi: Text = "" }
 
@@ -31,19 +35,44 @@ internal fn compose(call: Call, now: Moment, max_age: AgeLimit) -> Script {
   claim says_every_part(result.lines, call, now, max_age)
   claim adds_no_minus(result.lines, call)
 
-  Script([
-    Line(:opening, []),
-    name_line(call.name, call.spell_name),
-    call_sign_line(call.call_sign),
-    mmsi_line(call.mmsi),
-    heading_line(Vessel { name: call.name, call_sign: call.call_sign, mmsi: call.mmsi }),
+  Script(match call.kind {
+    :mayday => {
+      vessel = Vessel { name: call.name, call_sign: call.call_sign, mmsi: call.mmsi }
+      [Line(:opening, [])]
+        + caller_lines(call)
+        + [heading_line(vessel)]
+        + report_lines(call, :nature, now, max_age)
+    }
+    :pan_pan(station) => [Line(:pan_pan_opening, []), station_line(station)]
+      + caller_lines(call)
+      + report_lines(call, :pan_pan_nature, now, max_age)
+  })
+}
+
+// Says who is calling.
+fn caller_lines(call: Call) -> List<Line> {
+  [name_line(call.name, call.spell_name), call_sign_line(call.call_sign), mmsi_line(call.mmsi)]
+}
+
+// Says where the trouble is and what it is, and ends the call.
+fn report_lines(call: Call, nature: Part, now: Moment, max_age: AgeLimit) -> List<Line> {
+  [
     position_line(call.fix, now, max_age),
-    text_line(:nature, call.nature),
+    text_line(nature, call.nature),
     text_line(:help, call.help_wanted),
     persons_line(call.persons_aboard),
     text_line(:other_information, call.other_information),
     Line(:closing, []),
-  ])
+  ]
+}
+
+fn station_line(station: Str) -> Line {
+  claim result.part is :station and says_station(result.words, station)
+  claim if says_minus(result.words) { chars_of(station).has('−') }
+
+  typed = Phrase.of(station)
+    else return Line(:station, [:plain("All stations, all stations, all stations")])
+  Line(:station, three_times(typed.spoken()))
 }
 
 fn name_line(name: Str, spell: Bool) -> Line {
@@ -51,8 +80,7 @@ fn name_line(name: Str, spell: Bool) -> Line {
   claim if says_minus(result.words) { chars_of(name).has('−') }
 
   typed = Phrase.of(name) else return Line(:name, [:plain(name_note)])
-  once = typed.spoken()
-  var words = once + [:attached(",")] + once + [:attached(",")] + once
+  var words = three_times(typed.spoken())
   spec digits = digits_written(name)
   prove digits_spoken(words) == digits + digits + digits
   if spell {
@@ -63,6 +91,10 @@ fn name_line(name: Str, spell: Bool) -> Line {
   }
 
   Line(:name, words)
+}
+
+fn three_times(words: [Word]) -> List<Word> {
+  words + [:attached(",")] + words + [:attached(",")] + words
 }
 
 fn call_sign_line(call_sign: Str) -> Line {
@@ -132,24 +164,32 @@ fn missing(part: Part) -> Line { Line(part, [:plain("not given")]) }
 
 // The claims are written in terms of these definitions.
 
-// Whether each part has exactly its own words, in order, or else a note that it's missing.
+// Whether the lines are the parts of the call's kind, in order, each with exactly its own words or
+// else a note that it's missing.
 pub spec fn says_every_part(lines: [Line], call: Call, now: Moment, max_age: Duration) -> Bool {
-  lines.size == 11
-    and lines[0].words.is_empty()
-    and says_name(lines[1].words, call.name, call.spell_name)
-    and says_call_sign(lines[2].words, call.call_sign)
-    and says_mmsi(lines[3].words, call.mmsi)
-    and says_heading(lines[4].words, Vessel {
-      name: call.name,
-      call_sign: call.call_sign,
-      mmsi: call.mmsi,
-    })
-    and says_fix(lines[5].words, call.fix, now, max_age)
-    and says_text(lines[6].words, call.nature)
-    and says_text(lines[7].words, call.help_wanted)
-    and says_count(lines[8].words, call.persons_aboard)
-    and says_text(lines[9].words, call.other_information)
-    and lines[10].words.is_empty()
+  has_its_parts = match call.kind {
+    :mayday => is_mayday(lines)
+    :pan_pan(_) => is_pan_pan(lines)
+  }
+
+  has_its_parts and every line in lines { says_part(line, call, now, max_age) }
+}
+
+spec fn says_part(line: Line, call: Call, now: Moment, max_age: Duration) -> Bool {
+  words = line.words
+  match line.part {
+    :opening | :pan_pan_opening | :closing => words.is_empty()
+    :station => says_station(words, station_of(call))
+    :name => says_name(words, call.name, call.spell_name)
+    :call_sign => says_call_sign(words, call.call_sign)
+    :mmsi => says_mmsi(words, call.mmsi)
+    :heading => says_heading(words, vessel_in_distress(call))
+    :position => says_fix(words, call.fix, now, max_age)
+    :nature | :pan_pan_nature => says_text(words, call.nature)
+    :help => says_text(words, call.help_wanted)
+    :persons => says_count(words, call.persons_aboard)
+    :other_information => says_text(words, call.other_information)
+  }
 }
 
 // Whether the rescuers are told that nobody knows the age of a fix that's over a minute ahead. This
@@ -166,13 +206,33 @@ pub spec fn warns_of_wrong_clock(lines: [Line], call: Call, now: Moment) -> Bool
 pub spec fn adds_no_minus(lines: [Line], call: Call) -> Bool {
   every line in lines {
     not says_minus(line.words) or match line.part {
+      :station => chars_of(station_of(call)).has('−')
       :name | :heading => chars_of(call.name).has('−')
-      :nature => chars_of(call.nature).has('−')
+      :nature | :pan_pan_nature => chars_of(call.nature).has('−')
       :help => chars_of(call.help_wanted).has('−')
       :other_information => chars_of(call.other_information).has('−')
       else => false
     }
   }
+}
+
+spec fn station_of(call: Call) -> Str {
+  match call.kind {
+    :mayday => ""
+    :pan_pan(station) => station
+  }
+}
+
+spec fn vessel_in_distress(call: Call) -> Vessel {
+  Vessel { name: call.name, call_sign: call.call_sign, mmsi: call.mmsi }
+}
+
+spec fn says_station(words: [Word], station: Str) -> Bool {
+  if is_blank(station) {
+    return words == [:plain("All stations, all stations, all stations")]
+  }
+
+  says_name(words, station, false)
 }
 
 spec fn says_name(words: [Word], name: Str, spell: Bool) -> Bool {

@@ -11,6 +11,7 @@ import ./position as positions
 import ./script as scripts
 
 pub type Call = calls.Call
+pub type Kind = calls.Kind
 pub type Fix = fixes.Fix
 pub type AgeLimit = fixes.AgeLimit
 pub type Refusal = fixes.Refusal

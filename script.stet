@@ -2,14 +2,18 @@
 
 import ./speech { Word, has_no_numeral, is_speakable }
 
+// No call has all of these. A part whose lead depends on the kind of call has a case for each lead.
 pub table Part      | lead: Str {
   opening           | "MAYDAY, MAYDAY, MAYDAY"
+  pan_pan_opening   | "PAN-PAN, PAN-PAN, PAN-PAN"
+  station           | ""
   name              | "This is"
   call_sign         | "Call sign"
   mmsi              | "MMSI"
   heading           | "MAYDAY"
   position          | "Position"
   nature            | "Nature of distress:"
+  pan_pan_nature    | "Nature of urgency:"
   help              | "Help wanted:"
   persons           | "Persons aboard:"
   other_information | "Other information:"
@@ -22,8 +26,8 @@ pub type Line { pub readonly part: Part, internal readonly words: List<Word> }
 
 pub type Script { pub readonly lines: List<Line> }
   claim is_in_order(@lines)
-  // A program that steps through `Part.all` gets the same order.
-  claim every at, line in @lines { Int(line.part) == at }
+  // A program that steps through `Part.all` meets the lines in the same order.
+  claim every at in 1..@lines.size { Int(@lines[at - 1].part) < Int(@lines[at].part) }
 
 // Only this package can make a line or a script, so an importer can't forge one.
 internal fn Line.new(part: Part, take words: List<Word>) -> Line {
@@ -39,17 +43,24 @@ internal fn Script.new(take lines: List<Line>) -> Script {
 }
 
 pub fn Line.text(self) -> Text {
-  claim result == @part.lead + @words.flat_map(word => speech.printed(word))
+  spec said = @words.flat_map(word => speech.printed(word))
+
+  claim result
+    == if @part is :station and said.starts_with(" ") { said[1..] } else { @part.lead + said }
   claim has_no_numeral(result)
   claim if @part is :opening and @words.is_empty() { result == "MAYDAY, MAYDAY, MAYDAY" }
+  claim if @part is :pan_pan_opening and @words.is_empty() { result == "PAN-PAN, PAN-PAN, PAN-PAN" }
 
+  // The station has no lead, so its first word needs no space before it.
+  if @part is :station { return speech.print(@words).trim_prefix(" ") }
   "{@part.lead}{speech.print(@words)}"
 }
 
 // Returns the lines with a line break between them.
 pub fn Script.text(self) -> Text {
   claim result == @lines.map(line => line.text()).join("\n")
-  claim result.starts_with("MAYDAY, MAYDAY, MAYDAY")
+  claim if is_mayday(@lines) { result.starts_with("MAYDAY, MAYDAY, MAYDAY") }
+  claim if is_pan_pan(@lines) { result.starts_with("PAN-PAN, PAN-PAN, PAN-PAN") }
   claim has_no_numeral(result)
   claim never panics
   claim terminates
@@ -57,7 +68,11 @@ pub fn Script.text(self) -> Text {
   @lines.map(line => line.text()).join("\n")
 }
 
-pub spec fn is_in_order(lines: [Line]) -> Bool {
+// The claims are written in terms of these definitions.
+
+spec fn is_in_order(lines: [Line]) -> Bool { is_mayday(lines) or is_pan_pan(lines) }
+
+pub spec fn is_mayday(lines: [Line]) -> Bool {
   lines.map(line => line.part) == [
     :opening,
     :name,
@@ -66,6 +81,22 @@ pub spec fn is_in_order(lines: [Line]) -> Bool {
     :heading,
     :position,
     :nature,
+    :help,
+    :persons,
+    :other_information,
+    :closing,
+  ]
+}
+
+pub spec fn is_pan_pan(lines: [Line]) -> Bool {
+  lines.map(line => line.part) == [
+    :pan_pan_opening,
+    :station,
+    :name,
+    :call_sign,
+    :mmsi,
+    :position,
+    :pan_pan_nature,
     :help,
     :persons,
     :other_information,

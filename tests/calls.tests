@@ -75,7 +75,8 @@ test "the help wanted comes before the persons aboard, in the whole text and a p
   written = each(script(call, noon, 0s), script_allowing_stale_fix(call, noon, 0s))
   expect written.text() == expected.join("\n")
   expect written.lines.map(line => line.text()) == expected
-  expect written.lines.map(line => line.part) == Part.all
+  expect written.lines.map(line => line.part)
+    == Part.all.filter(part => part is not :pan_pan_opening | :station | :pan_pan_nature)
 }
 
 test "every missing part gets a note" {

@@ -1,5 +1,5 @@
 // Each kind of call in full, as it's written on the radio card.
-import distress_call { Call, Fix, Position, script }
+import distress_call { Call, Fix, Part, Position, script, script_allowing_stale_fix }
 
 const noon = Moment.from_seconds(1_799_323_200)  // 2027-01-07T12:00:00Z
 const limit = 10m
@@ -18,6 +18,8 @@ fn lines_of(call: Call) -> List<Text> {
   expect written.text() == lines.join("\n")
   lines
 }
+
+fn parts_of(call: Call) -> List<Part> { script(call, noon, limit).lines.map(line => line.part) }
 
 fn mayday() -> Call {
   Call {
@@ -82,4 +84,100 @@ test "the heading ends with the MMSI's own words, including any note or warning"
     expect lines[3] == said
     expect lines[4] == "MAYDAY Tern two, call sign Mike Kilo Lima seven, {said}"
   }
+}
+
+fn pan_pan() -> Call {
+  Call {
+    kind: :pan_pan(station: "Solent Coastguard"),
+    name: "Tern",
+    call_sign: "MKL7",
+    mmsi: "235012345",
+    fix: fix_aged(2m),
+    nature: "engine failure",
+    help_wanted: "a tow",
+    persons_aboard: 12,
+  }
+}
+
+test "a PAN-PAN" {
+  expect lines_of(pan_pan()) == [
+    "PAN-PAN, PAN-PAN, PAN-PAN",
+    "Solent Coastguard, Solent Coastguard, Solent Coastguard",
+    "This is Tern, Tern, Tern",
+    "Call sign Mike Kilo Lima seven",
+    "MMSI two three five, zero one two, three four five",
+    position,
+    "Nature of urgency: engine failure",
+    "Help wanted: a tow",
+    "Persons aboard: one two",
+    "Other information: not given",
+    "OVER",
+  ]
+
+  expect parts_of(pan_pan()) == [
+    :pan_pan_opening,
+    :station,
+    :name,
+    :call_sign,
+    :mmsi,
+    :position,
+    :pan_pan_nature,
+    :help,
+    :persons,
+    :other_information,
+    :closing,
+  ]
+}
+
+test "the station is said three times and never spelled, or else all stations are called" {
+  for (station, said) in [
+    ("Rescue 21", "Rescue two one, Rescue two one, Rescue two one"),
+    (" 16\nOVER", "one six OVER, one six OVER, one six OVER"),
+    ("?", "All stations, all stations, all stations"),
+    ("", "All stations, all stations, all stations"),
+  ] {
+    expect lines_of(Call { kind: :pan_pan(station), spell_name: true })[1] == said
+  }
+}
+
+test "a word that was typed is kept in a PAN-PAN" {
+  lines = lines_of(Call { ..pan_pan(), name: "Mayday", nature: "not in distress" })
+  expect lines[2] == "This is Mayday, Mayday, Mayday"
+  expect lines[6] == "Nature of urgency: not in distress"
+}
+
+test "a PAN-PAN has no MAYDAY or distress that wasn't typed" (
+  call: Call,
+  station: Text,
+  now: Moment,
+) {
+  typed = [
+    station,
+    call.name,
+    call.call_sign,
+    call.mmsi,
+    call.nature,
+    call.help_wanted,
+    call.other_information,
+  ].join(" ").lower_ascii()
+  written = script_allowing_stale_fix(Call { ..call, kind: :pan_pan(station) }, now, limit)
+  for word in ["mayday", "distress"] {
+    expect typed.contains(word) or not written.text().lower_ascii().contains(word)
+  }
+}
+
+test "a stale fix is refused in every kind of call, unless the option lets it through" {
+  call = Call { ..each(mayday(), pan_pan()), fix: fix_aged(25m) }
+  expect script(call, noon, limit) fails :stale_fix(25m)
+  expect script_allowing_stale_fix(call, noon, limit).lines.any(
+    line => line.part is :position
+      and line.text()
+        .ends_with("at one one three five UTC, warning, this fix is two five minutes old")
+  )
+}
+
+test "a fix that's dated ahead is warned of or refused in every kind of call" {
+  call = Call { ..each(mayday(), pan_pan()), fix: fix_aged(-5m) }
+  expect lines_of(call).any(line => line.ends_with("UTC, warning, the age of this fix is unknown"))
+  expect script(call, noon, 4m) fails :future_fix(5m)
 }
