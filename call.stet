@@ -4,11 +4,13 @@ import ./fix { AgeLimit, Fix, is_reading_of }
 import ./mmsi { is_mmsi_reading }
 import ./phrase { Phrase }
 import ./phrase_rules { chars_of, digits_written, is_blank, reading, tidied }
-import ./script { Line, Part, Script, is_mayday, is_pan_pan }
+import ./script { Line, Part, Script, is_mayday, is_pan_pan, is_relay }
 import ./speech { Word, digit_words, digits_of, digits_spoken, is_speakable, number, says_minus }
 import ./spelling { is_spelling_of, spelled, spelling_is_never_silent }
 
-// Any part may be left out, since a call with a gap in it is better than no call.
+// Any part may be left out, since a call with a gap in it is better than no call. The name, the
+// call sign and the MMSI are always the caller's own. In a relay, the fix and the fields after it
+// are about the other vessel.
 pub data Call {
   kind: Kind = :mayday,
   name: Text = "",
@@ -23,10 +25,10 @@ pub data Call {
 }
 
 // A plain MAYDAY is for everyone, so it has no station. An empty station calls all stations.
-pub type Kind = mayday | pan_pan(station: Text)
+pub type Kind = mayday | pan_pan(station: Text) | relay(station: Text, vessel: Vessel)
 
-// A vessel, as the heading identifies it.
-pub data Vessel { name: Text = "", call_sign: Text = "", mmsi: Text = "" }
+// The vessel in distress, as the heading identifies it.
+pub data Vessel { name: Text = "", spell_name: Bool = false, call_sign: Text = "", mmsi: Text = "" }
 
 const name_note = "a vessel, name not given"
 
@@ -37,6 +39,7 @@ internal fn compose(call: Call, now: Moment, max_age: AgeLimit) -> Script {
 
   Script(match call.kind {
     :mayday => {
+      // If the name is to be spelled, that's done in its own line.
       vessel = Vessel { name: call.name, call_sign: call.call_sign, mmsi: call.mmsi }
       [Line(:opening, [])]
         + caller_lines(call)
@@ -46,6 +49,10 @@ internal fn compose(call: Call, now: Moment, max_age: AgeLimit) -> Script {
     :pan_pan(station) => [Line(:pan_pan_opening, []), station_line(station)]
       + caller_lines(call)
       + report_lines(call, :pan_pan_nature, now, max_age)
+    :relay(station, vessel) => [Line(:relay_opening, []), station_line(station)]
+      + caller_lines(call)
+      + [heading_line(vessel)]
+      + report_lines(call, :nature, now, max_age)
   })
 }
 
@@ -84,7 +91,7 @@ fn name_line(name: Str, spell: Bool) -> Line {
   spec digits = digits_written(name)
   prove digits_spoken(words) == digits + digits + digits
   if spell {
-    words += [Word.attached(","), :plain("I spell:")] + spelled(typed)
+    words += name_spelling(typed)
 
     // Without this step, the claim needs a long search.
     prove digits_spoken(words) == digits + digits + digits + digits
@@ -95,6 +102,10 @@ fn name_line(name: Str, spell: Bool) -> Line {
 
 fn three_times(words: [Word]) -> List<Word> {
   words + [:attached(",")] + words + [:attached(",")] + words
+}
+
+fn name_spelling(name: Phrase) -> List<Word> {
+  [Word.attached(","), :plain("I spell:")] + spelled(name)
 }
 
 fn call_sign_line(call_sign: Str) -> Line {
@@ -118,7 +129,7 @@ fn heading_line(vessel: Vessel) -> Line {
   claim result.part is :heading and says_heading(result.words, vessel)
   claim if says_minus(result.words) { chars_of(vessel.name).has('−') }
 
-  name = name_once(vessel.name)
+  name = name_once(vessel.name, vessel.spell_name)
   call_sign = call_sign_line(vessel.call_sign).words
   identity = mmsi_line(vessel.mmsi).words
   words = name
@@ -129,13 +140,15 @@ fn heading_line(vessel: Vessel) -> Line {
   Line(:heading, words)
 }
 
-fn name_once(name: Str) -> List<Word> {
-  claim says_name_once(result, name)
+fn name_once(name: Str, spell: Bool) -> List<Word> {
+  claim says_name_once(result, name, spell)
   claim is_speakable(result)
   claim if says_minus(result) { chars_of(name).has('−') }
 
   typed = Phrase.of(name) else return [:plain(name_note)]
-  typed.spoken()
+  var words = typed.spoken()
+  if spell { words += name_spelling(typed) }
+  words
 }
 
 fn position_line(given: Fix?, now: Moment, max_age: AgeLimit) -> Line {
@@ -170,6 +183,7 @@ pub spec fn says_every_part(lines: [Line], call: Call, now: Moment, max_age: Dur
   has_its_parts = match call.kind {
     :mayday => is_mayday(lines)
     :pan_pan(_) => is_pan_pan(lines)
+    :relay(_, _) => is_relay(lines)
   }
 
   has_its_parts and every line in lines { says_part(line, call, now, max_age) }
@@ -178,7 +192,7 @@ pub spec fn says_every_part(lines: [Line], call: Call, now: Moment, max_age: Dur
 spec fn says_part(line: Line, call: Call, now: Moment, max_age: Duration) -> Bool {
   words = line.words
   match line.part {
-    :opening | :pan_pan_opening | :closing => words.is_empty()
+    :opening | :pan_pan_opening | :relay_opening | :closing => words.is_empty()
     :station => says_station(words, station_of(call))
     :name => says_name(words, call.name, call.spell_name)
     :call_sign => says_call_sign(words, call.call_sign)
@@ -207,7 +221,8 @@ pub spec fn adds_no_minus(lines: [Line], call: Call) -> Bool {
   every line in lines {
     not says_minus(line.words) or match line.part {
       :station => chars_of(station_of(call)).has('−')
-      :name | :heading => chars_of(call.name).has('−')
+      :name => chars_of(call.name).has('−')
+      :heading => chars_of(vessel_in_distress(call).name).has('−')
       :nature | :pan_pan_nature => chars_of(call.nature).has('−')
       :help => chars_of(call.help_wanted).has('−')
       :other_information => chars_of(call.other_information).has('−')
@@ -219,11 +234,12 @@ pub spec fn adds_no_minus(lines: [Line], call: Call) -> Bool {
 spec fn station_of(call: Call) -> Str {
   match call.kind {
     :mayday => ""
-    :pan_pan(station) => station
+    :pan_pan(station) | :relay(station, _) => station
   }
 }
 
 spec fn vessel_in_distress(call: Call) -> Vessel {
+  if call.kind is :relay(_, other) { return other }
   Vessel { name: call.name, call_sign: call.call_sign, mmsi: call.mmsi }
 }
 
@@ -241,14 +257,15 @@ spec fn says_name(words: [Word], name: Str, spell: Bool) -> Bool {
   chars = tidied(chars_of(name))
   once = reading(chars)
   thrice = once + [Word.attached(",")] + once + [Word.attached(",")] + once
-  before_spelling = thrice + [Word.attached(","), :plain("I spell:")]
-  says_words = if spell {
-    before_spelling.is_prefix_of(words) and is_spelling_of(words[before_spelling.size..], chars)
-  } else {
-    words == thrice
-  }
+  spells_if_asked(words, thrice, chars, spell)
+    and digits_spoken(words) == digits + digits + digits + if spell { digits } else { [] }
+}
 
-  says_words and digits_spoken(words) == digits + digits + digits + if spell { digits } else { [] }
+// Whether the words are those in `said`, and then the spelling of `chars` if that was asked for.
+spec fn spells_if_asked(words: [Word], said: [Word], chars: [Char], spell: Bool) -> Bool {
+  if not spell { return words == said }
+  before_spelling = said + [Word.attached(","), :plain("I spell:")]
+  before_spelling.is_prefix_of(words) and is_spelling_of(words[before_spelling.size..], chars)
 }
 
 // Whether the words are the vessel's name, call sign and MMSI, and nothing else.
@@ -264,16 +281,19 @@ spec fn is_heading_split(words: [Word], name_end: Int, sign_end: Int, vessel: Ve
   0 <= name_end
     and name_end + 2 <= sign_end
     and sign_end + 2 <= words.size
-    and says_name_once(words[..name_end], vessel.name)
+    and says_name_once(words[..name_end], vessel.name, vessel.spell_name)
     and words[name_end..name_end + 2] == [Word.attached(","), :plain("call sign")]
     and says_call_sign(words[name_end + 2..sign_end], vessel.call_sign)
     and words[sign_end..sign_end + 2] == [Word.attached(","), :plain("MMSI")]
     and says_mmsi(words[sign_end + 2..], vessel.mmsi)
 }
 
-spec fn says_name_once(words: [Word], name: Str) -> Bool {
+spec fn says_name_once(words: [Word], name: Str, spell: Bool) -> Bool {
   if is_blank(name) { return words == [:plain("a vessel, name not given")] }
-  words == reading(tidied(chars_of(name))) and digits_spoken(words) == digits_written(name)
+  digits = digits_written(name)
+  chars = tidied(chars_of(name))
+  spells_if_asked(words, reading(chars), chars, spell)
+    and digits_spoken(words) == digits + if spell { digits } else { [] }
 }
 
 spec fn says_text(words: [Word], text: Str) -> Bool {

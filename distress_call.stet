@@ -12,6 +12,7 @@ import ./script as scripts
 
 pub type Call = calls.Call
 pub type Kind = calls.Kind
+pub type Vessel = calls.Vessel
 pub type Fix = fixes.Fix
 pub type AgeLimit = fixes.AgeLimit
 pub type Refusal = fixes.Refusal

@@ -6,6 +6,7 @@ import ./speech { Word, has_no_numeral, is_speakable }
 pub table Part      | lead: Str {
   opening           | "MAYDAY, MAYDAY, MAYDAY"
   pan_pan_opening   | "PAN-PAN, PAN-PAN, PAN-PAN"
+  relay_opening     | "MAYDAY RELAY, MAYDAY RELAY, MAYDAY RELAY"
   station           | ""
   name              | "This is"
   call_sign         | "Call sign"
@@ -50,6 +51,9 @@ pub fn Line.text(self) -> Text {
   claim has_no_numeral(result)
   claim if @part is :opening and @words.is_empty() { result == "MAYDAY, MAYDAY, MAYDAY" }
   claim if @part is :pan_pan_opening and @words.is_empty() { result == "PAN-PAN, PAN-PAN, PAN-PAN" }
+  claim if @part is :relay_opening and @words.is_empty() {
+    result == "MAYDAY RELAY, MAYDAY RELAY, MAYDAY RELAY"
+  }
 
   // The station has no lead, so its first word needs no space before it.
   if @part is :station { return speech.print(@words).trim_prefix(" ") }
@@ -61,6 +65,10 @@ pub fn Script.text(self) -> Text {
   claim result == @lines.map(line => line.text()).join("\n")
   claim if is_mayday(@lines) { result.starts_with("MAYDAY, MAYDAY, MAYDAY") }
   claim if is_pan_pan(@lines) { result.starts_with("PAN-PAN, PAN-PAN, PAN-PAN") }
+  claim if is_relay(@lines) {
+    result.starts_with("MAYDAY RELAY, MAYDAY RELAY, MAYDAY RELAY")
+  }
+
   claim has_no_numeral(result)
   claim never panics
   claim terminates
@@ -70,7 +78,9 @@ pub fn Script.text(self) -> Text {
 
 // The claims are written in terms of these definitions.
 
-spec fn is_in_order(lines: [Line]) -> Bool { is_mayday(lines) or is_pan_pan(lines) }
+spec fn is_in_order(lines: [Line]) -> Bool {
+  is_mayday(lines) or is_pan_pan(lines) or is_relay(lines)
+}
 
 pub spec fn is_mayday(lines: [Line]) -> Bool {
   lines.map(line => line.part) == [
@@ -97,6 +107,23 @@ pub spec fn is_pan_pan(lines: [Line]) -> Bool {
     :mmsi,
     :position,
     :pan_pan_nature,
+    :help,
+    :persons,
+    :other_information,
+    :closing,
+  ]
+}
+
+pub spec fn is_relay(lines: [Line]) -> Bool {
+  lines.map(line => line.part) == [
+    :relay_opening,
+    :station,
+    :name,
+    :call_sign,
+    :mmsi,
+    :heading,
+    :position,
+    :nature,
     :help,
     :persons,
     :other_information,

@@ -75,8 +75,9 @@ test "the help wanted comes before the persons aboard, in the whole text and a p
   written = each(script(call, noon, 0s), script_allowing_stale_fix(call, noon, 0s))
   expect written.text() == expected.join("\n")
   expect written.lines.map(line => line.text()) == expected
-  expect written.lines.map(line => line.part)
-    == Part.all.filter(part => part is not :pan_pan_opening | :station | :pan_pan_nature)
+  expect written.lines.map(line => line.part) == Part.all.filter(
+    part => part is not :pan_pan_opening | :relay_opening | :station | :pan_pan_nature
+  )
 }
 
 test "every missing part gets a note" {
@@ -155,7 +156,7 @@ test "the true minus sign is read as minus, unless it's between two digits" {
 
 test "typed text can't add a line, or leave a numeral to be read whole" (call: Call) {
   text = text_of(call)
-  expect text.lines().size == 11
+  expect text.lines().size == if call.kind is :relay(_, _) { 12 } else { 11 }
   expect not text.char_list().any(c => unicode.is_digit(c))
 }
 

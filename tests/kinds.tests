@@ -1,5 +1,5 @@
 // Each kind of call in full, as it's written on the radio card.
-import distress_call { Call, Fix, Part, Position, script, script_allowing_stale_fix }
+import distress_call { Call, Fix, Part, Position, Vessel, script, script_allowing_stale_fix }
 
 const noon = Moment.from_seconds(1_799_323_200)  // 2027-01-07T12:00:00Z
 const limit = 10m
@@ -137,6 +137,7 @@ test "the station is said three times and never spelled, or else all stations ar
     ("", "All stations, all stations, all stations"),
   ] {
     expect lines_of(Call { kind: :pan_pan(station), spell_name: true })[1] == said
+    expect lines_of(Call { kind: :relay(station, ada()), spell_name: true })[1] == said
   }
 }
 
@@ -166,8 +167,82 @@ test "a PAN-PAN has no MAYDAY or distress that wasn't typed" (
   }
 }
 
+fn ada() -> Vessel {
+  Vessel { name: "Ada 3", spell_name: true, mmsi: "227000111" }
+}
+
+fn relay(vessel: Vessel = ada()) -> Call {
+  Call {
+    kind: :relay(station: "", vessel),
+    name: "Tern",
+    call_sign: "MKL7",
+    mmsi: "235012345",
+    fix: fix_aged(2m),
+    nature: "sinking",
+    persons_aboard: 2,
+  }
+}
+
+test "a MAYDAY RELAY" {
+  expect lines_of(relay()) == [
+    "MAYDAY RELAY, MAYDAY RELAY, MAYDAY RELAY",
+    "All stations, all stations, all stations",
+    "This is Tern, Tern, Tern",
+    "Call sign Mike Kilo Lima seven",
+    "MMSI two three five, zero one two, three four five",
+    "MAYDAY Ada three, I spell: Alfa Delta Alfa, three, call sign not given, "
+      + "MMSI two two seven, zero zero zero, one one one",
+    position,
+    "Nature of distress: sinking",
+    "Help wanted: not given",
+    "Persons aboard: two",
+    "Other information: not given",
+    "OVER",
+  ]
+
+  expect parts_of(relay()) == [
+    :relay_opening,
+    :station,
+    :name,
+    :call_sign,
+    :mmsi,
+    :heading,
+    :position,
+    :nature,
+    :help,
+    :persons,
+    :other_information,
+    :closing,
+  ]
+}
+
+test "nothing of mine fills a gap in a relay's heading" {
+  var expected = lines_of(relay())
+  expected[5] = "MAYDAY a vessel, name not given, call sign not given, MMSI not given"
+  expect lines_of(relay(Vessel { spell_name: each(false, true) })) == expected
+}
+
+test "each vessel's name is spelled only if that's asked for of that vessel" {
+  mine = each(false, true)
+  theirs = each(false, true)
+  lines = lines_of(Call { ..relay(Vessel { ..ada(), spell_name: theirs }), spell_name: mine })
+  expect lines[2].contains("I spell:") == mine
+  expect lines[5].contains("I spell:") == theirs
+}
+
+test "a relay is my own first lines, and then the other vessel's MAYDAY from its heading on" (
+  call: Call,
+  other: Vessel,
+) {
+  mine = Call { ..call, kind: :mayday, fix: fix_aged(2m) }
+  theirs = Call { ..mine, name: other.name, call_sign: other.call_sign, mmsi: other.mmsi }
+  relayed = lines_of(Call { ..mine, kind: :relay("", Vessel { ..other, spell_name: false }) })
+  expect relayed[2..5] == lines_of(mine)[1..4]
+  expect relayed[5..] == lines_of(theirs)[4..]
+}
+
 test "a stale fix is refused in every kind of call, unless the option lets it through" {
-  call = Call { ..each(mayday(), pan_pan()), fix: fix_aged(25m) }
+  call = Call { ..each(mayday(), pan_pan(), relay()), fix: fix_aged(25m) }
   expect script(call, noon, limit) fails :stale_fix(25m)
   expect script_allowing_stale_fix(call, noon, limit).lines.any(
     line => line.part is :position
@@ -177,7 +252,7 @@ test "a stale fix is refused in every kind of call, unless the option lets it th
 }
 
 test "a fix that's dated ahead is warned of or refused in every kind of call" {
-  call = Call { ..each(mayday(), pan_pan()), fix: fix_aged(-5m) }
+  call = Call { ..each(mayday(), pan_pan(), relay()), fix: fix_aged(-5m) }
   expect lines_of(call).any(line => line.ends_with("UTC, warning, the age of this fix is unknown"))
   expect script(call, noon, 4m) fails :future_fix(5m)
 }
