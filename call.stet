@@ -5,7 +5,10 @@ import ./mmsi { is_mmsi_reading }
 import ./phrase { Phrase }
 import ./phrase_rules { chars_of, digits_written, is_blank, reading, tidied }
 import ./script { Line, Part, Script, is_mayday, is_pan_pan, is_relay }
-import ./speech { Word, digit_words, digits_of, digits_spoken, is_speakable, number, says_minus }
+import ./speech {
+  Word, digit_words, digits_of, digits_spoken, is_speakable, names_distress, number, says_distress,
+  says_minus,
+}
 import ./spelling { is_spelling_of, spelled, spelling_is_never_silent }
 
 // Any part may be left out, since a call with a gap in it is better than no call. The name, the
@@ -36,6 +39,13 @@ const name_note = "a vessel, name not given"
 internal fn compose(call: Call, now: Moment, max_age: AgeLimit) -> Script {
   claim says_every_part(result.lines, call, now, max_age)
   claim adds_no_minus(result.lines, call)
+  claim raises_no_false_alarm(result.lines, call)
+
+  // The two lemmas on relays can't see this code, so these tell them what each line is made from.
+  claim if call.kind is :relay(_, vessel) { result.lines[5] == heading_line(vessel) }
+  claim if call.kind is :relay(station, _) {
+    result.lines[..5] == [Line(:relay_opening, []), station_line(station)] + caller_lines(call)
+  }
 
   Script(match call.kind {
     :mayday => {
@@ -75,6 +85,7 @@ fn report_lines(call: Call, nature: Part, now: Moment, max_age: AgeLimit) -> Lis
 
 fn station_line(station: Str) -> Line {
   claim result.part is :station and says_station(result.words, station)
+  claim not says_distress(result.words)
   claim if says_minus(result.words) { chars_of(station).has('−') }
 
   typed = Phrase.of(station)
@@ -84,6 +95,7 @@ fn station_line(station: Str) -> Line {
 
 fn name_line(name: Str, spell: Bool) -> Line {
   claim result.part is :name and says_name(result.words, name, spell)
+  claim not says_distress(result.words)
   claim if says_minus(result.words) { chars_of(name).has('−') }
 
   typed = Phrase.of(name) else return Line(:name, [:plain(name_note)])
@@ -110,6 +122,7 @@ fn name_spelling(name: Phrase) -> List<Word> {
 
 fn call_sign_line(call_sign: Str) -> Line {
   claim result.part is :call_sign and says_call_sign(result.words, call_sign)
+  claim not says_distress(result.words)
 
   typed = Phrase.of(call_sign) else return missing(:call_sign)
   words = spelled(typed)
@@ -119,6 +132,7 @@ fn call_sign_line(call_sign: Str) -> Line {
 
 fn mmsi_line(text: Str) -> Line {
   claim result.part is :mmsi and says_mmsi(result.words, text)
+  claim not says_distress(result.words)
 
   typed = Phrase.of(text) else return missing(:mmsi)
   Line(:mmsi, mmsi.spoken(typed))
@@ -153,6 +167,7 @@ fn name_once(name: Str, spell: Bool) -> List<Word> {
 
 fn position_line(given: Fix?, now: Moment, max_age: AgeLimit) -> Line {
   claim result.part is :position and says_fix(result.words, given, now, max_age)
+  claim not says_distress(result.words)
 
   known = given else return missing(:position)
   Line(:position, fix.spoken(known, now, max_age))
@@ -160,6 +175,7 @@ fn position_line(given: Fix?, now: Moment, max_age: AgeLimit) -> Line {
 
 fn text_line(part: Part, text: Str) -> Line {
   claim result.part == part and says_text(result.words, text)
+  claim not says_distress(result.words)
   claim if says_minus(result.words) { chars_of(text).has('−') }
 
   typed = Phrase.of(text) else return missing(part)
@@ -168,12 +184,32 @@ fn text_line(part: Part, text: Str) -> Line {
 
 fn persons_line(persons: Size?) -> Line {
   claim result.part is :persons and says_count(result.words, persons)
+  claim not says_distress(result.words)
 
   count = persons else return missing(:persons)
   Line(:persons, number(count))
 }
 
 fn missing(part: Part) -> Line { Line(part, [:plain("not given")]) }
+
+// Whoever relays a call for a vessel, the heading is the same, so nothing of the caller's is in it.
+pub proof fn heading_ignores_caller(a: Call, b: Call, now: Moment, max_age: AgeLimit) {
+  require a.kind is :relay(_, vessel) and b.kind is :relay(_, same) and identical(vessel, same)
+
+  claim compose(a, now, max_age).lines[5].part is :heading
+  claim identical(compose(a, now, max_age).lines[5], compose(b, now, max_age).lines[5])
+}
+
+// Whatever a relay reports, and of whichever vessel, the lines before the heading are the same.
+pub proof fn caller_ignores_other_vessel(a: Call, b: Call, now: Moment, max_age: AgeLimit) {
+  require a.kind is :relay(station, _) and b.kind is :relay(same, _) and station == same
+  require a.name == b.name,
+    a.spell_name == b.spell_name,
+    a.call_sign == b.call_sign,
+    a.mmsi == b.mmsi
+
+  claim identical(compose(a, now, max_age).lines[..5], compose(b, now, max_age).lines[..5])
+}
 
 // The claims are written in terms of these definitions.
 
@@ -228,6 +264,13 @@ pub spec fn adds_no_minus(lines: [Line], call: Call) -> Bool {
       :other_information => chars_of(call.other_information).has('−')
       else => false
     }
+  }
+}
+
+// Whether a PAN-PAN is free of "MAYDAY" and "distress", apart from what was typed.
+pub spec fn raises_no_false_alarm(lines: [Line], call: Call) -> Bool {
+  call.kind is not :pan_pan(_) or every line in lines {
+    not names_distress(line.part.lead) and not says_distress(line.words)
   }
 }
 

@@ -5,7 +5,7 @@ part proofs/fix
 import ./position { Position, names_hemispheres, position_digits, position_words }
 import ./speech {
   Word, digit_words, digits_of, digits_spoken, is_speakable, last_number_heard, number,
-  number_is_heard, says_minus,
+  number_is_heard, says_distress, says_minus,
 }
 
 pub data Fix { position: Position, taken_at: Moment }
@@ -40,7 +40,7 @@ pub fn refusal(fix: Fix, now: Moment, max_age: AgeLimit) -> Refusal? {
 // Reads the position, the hour and minute of the fix, and then any warning about its age.
 pub fn spoken(fix: Fix, now: Moment, max_age: AgeLimit) -> List<Word> {
   claim is_reading_of(result, fix, now, max_age)
-  claim is_speakable(result) and not says_minus(result)
+  claim is_speakable(result) and not says_minus(result) and not says_distress(result)
 
   position.spoken(fix.position) + spoken_time(fix.taken_at) + spoken_warning(fix, now, max_age)
 }
@@ -70,7 +70,7 @@ fn spoken_warning(fix: Fix, now: Moment, max_age: AgeLimit) -> List<Word> {
   claim not result.any(
     word => word is :plain("north") | :plain("south") | :plain("east") | :plain("west")
   )
-  claim is_speakable(result) and not says_minus(result)
+  claim is_speakable(result) and not says_minus(result) and not says_distress(result)
 
   age = now - fix.taken_at
   if -age > max_age or -age > clock_tolerance {

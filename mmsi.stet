@@ -3,7 +3,7 @@
 import unicode
 import ./phrase { Phrase, digit_value, plain_mark }
 import ./phrase_rules { digits_among, is_dash }
-import ./speech { Word, digits_spoken, is_speakable, says_minus }
+import ./speech { Word, digits_spoken, is_speakable, says_distress, says_minus }
 import ./spelling { is_spelling_of, spelled }
 
 // Reads nine digits in groups of three. Anything else is spelled with a warning, since a mistyped
@@ -11,7 +11,7 @@ import ./spelling { is_spelling_of, spelled }
 pub fn spoken(typed: Phrase) -> List<Word> {
   claim is_mmsi_reading(result, typed.chars)
   claim digits_spoken(result) == digits_among(typed.chars)
-  claim is_speakable(result) and not says_minus(result)
+  claim is_speakable(result) and not says_minus(result) and not says_distress(result)
 
   digits = nine_digits(typed.chars)
     else return spelled(typed) + [:attached(","), :plain("warning, this MMSI may be wrong")]

@@ -6,7 +6,9 @@ import ./phrase_rules {
   chars_of, digits_among, digits_written, ends_in_gap, is_blank, mark_reading, reading,
   reading_up_to, says_something, tidied,
 }
-import ./speech { Digit, Word, digits_spoken, has_no_numeral, is_speakable, says_minus }
+import ./speech {
+  Digit, Word, digits_spoken, has_no_numeral, is_speakable, says_distress, says_minus,
+}
 
 // Typed text that has something to say. It's on one line, with single spaces between its words.
 pub type Phrase { pub readonly chars: List<Char> }
@@ -48,13 +50,14 @@ pub fn Phrase.of(text: Str) -> Phrase? {
 pub fn Phrase.spoken(self) -> List<Word> {
   claim result == reading(@chars)
   claim digits_spoken(result) == digits_among(@chars)
-  claim is_speakable(result)
+  claim is_speakable(result) and not says_distress(result)
   claim if says_minus(result) { @chars.has('−') }
 
   var words = List<Word>()
   for at, c in @chars {
     invariant digits_spoken(words) == digits_among(@chars[..at]) and is_speakable(words)
     invariant words == reading_up_to(@chars, at)
+    invariant not says_distress(words)
     invariant if says_minus(words) { @chars.has('−') }
 
     if digit_value(c) is some(digit) {

@@ -74,6 +74,17 @@ pub spec fn last_number_heard(words: [Word]) -> Int {
 
 pub spec fn says_minus(words: [Word]) -> Bool { words.has(:plain("minus")) }
 
+// Typed text has a word for each character, so only a word that the script adds can count here.
+pub spec fn says_distress(words: [Word]) -> Bool {
+  any word in words {
+    word is :plain(text) | :attached(text) and names_distress(text)
+  }
+}
+
+pub spec fn names_distress(text: Str) -> Bool {
+  text.contains("MAYDAY") or text.contains("distress")
+}
+
 pub spec fn has_no_numeral(text: [u8]) -> Bool {
   every byte in text { not '0' <= byte <= '9' }
 }
