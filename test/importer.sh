@@ -46,6 +46,20 @@ expect_refused "script_allowing_stale_fix, which nobody may use"
 write_main "distress_call.script(call, Clock.now(), 10m)"
 expect_runs
 
+# A plain MAYDAY has no station, and only a relay has a second vessel.
+write_kind() {
+  write_main "distress_call.script(distress_call.Call { ..call, kind: $1 }, Clock.now(), 10m)"
+}
+
+write_kind ':relay("Solent", distress_call.Vessel {})'
+expect_runs
+
+write_kind ':mayday("Solent")'
+expect_refused "arg-count"
+
+write_kind ':pan_pan("Solent", distress_call.Vessel {})'
+expect_refused "arg-count"
+
 write_main "calls.compose(call, Clock.now(), 10m)" "import marine/distress_call/call as calls"
 expect_refused "private to its package"
 

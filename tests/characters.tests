@@ -1,5 +1,5 @@
 // Generated text seldom has a rare character, so these tests try every character of a kind.
-import distress_call { Call, script }
+import distress_call { Call, Vessel, script }
 import unicode
 
 fn assigned_chars() -> List<Char> {
@@ -25,13 +25,36 @@ test "no character adds a line, or leaves a digit to be read whole" {
   }
 }
 
+test "nor does any in a station, an MMSI, the other vessel or the other information" {
+  set_time_limit(120s)
+
+  var typed = ""
+  for c in assigned_chars() { typed.push_char(c) }
+
+  vessel = Vessel { name: typed, spell_name: true, call_sign: typed, mmsi: typed }
+  call = Call { kind: :relay(typed, vessel), mmsi: typed, other_information: typed }
+  for line in script(call, Moment.epoch(), 0s).lines {
+    expect not line.text().char_list().any(c => unicode.is_digit(c) or is_break_or_control(c))
+  }
+}
+
 fn is_break_or_control(c: Char) -> Bool {
   unicode.category(c) is :control | :line_separator | :paragraph_separator
 }
 
-// The script of a call that has this text in every part that takes text.
+// The script of a relay that has this text in every part that takes text.
 fn said(text: Str) -> Text {
-  call = Call { name: text, spell_name: true, call_sign: text, nature: text, help_wanted: text }
+  call = Call {
+    kind: :relay(text, Vessel { name: text, spell_name: true, call_sign: text, mmsi: text }),
+    name: text,
+    spell_name: true,
+    call_sign: text,
+    mmsi: text,
+    nature: text,
+    help_wanted: text,
+    other_information: text,
+  }
+
   script(call, Moment.epoch(), 0s).text()
 }
 
@@ -132,4 +155,16 @@ test "only the true minus sign is read as minus, and any other dash as dash" {
   text = script(Call { nature: others }, Moment.epoch(), 0s).text()
   expect not text.contains("minus") and not text.contains("−")
   expect said("−5, (−.5").lines().has("Nature of distress: minus five, ( minus decimal five")
+}
+
+test "every space and dash is ignored in an MMSI" {
+  set_time_limit(120s)
+
+  for c in assigned_chars() {
+    if unicode.category(c) is :space_separator | :dash_punctuation {
+      expect said("23{c}501{c}2345")
+        .lines()
+        .has("MMSI two three five, zero one two, three four five")
+    }
+  }
 }
