@@ -1,10 +1,13 @@
 # distress_call
-A Stet package that writes the script of a spoken distress call, the same way every time, for a chartplotter or a training app. The parts come in a fixed order, every number is read digit by digit, and a position fix that's too old is refused. It only computes, so it needs no grants, and you pass it the time.
+A Stet package that writes the script of a spoken MAYDAY, PAN-PAN or MAYDAY RELAY, the same way every time, for a chartplotter or a training app. The parts come in a fixed order, every number is read digit by digit, and a position fix that's too old is refused. It only computes, so it needs no grants, and you pass it the time.
 
 Add it to your program with `stet add PATH_TO_THIS_FOLDER marine/distress_call`.
 
+## MAYDAY
+Use a MAYDAY when your own vessel, or someone aboard, is in grave and imminent danger and needs help at once. A call is a MAYDAY unless you give it another `kind`.
+
 ```stet
-import marine/distress_call { Call, Fix, Position }
+import marine/distress_call { Call, Fix, Position, Vessel }
 
 fn main() {
   now = Clock.now()
@@ -44,21 +47,87 @@ Other information: not given
 OVER
 ```
 
+## PAN-PAN
+Use a PAN-PAN when the matter is urgent but nobody is in grave and imminent danger, as when an engine fails in calm water. With this call in the program above:
+
+```stet
+call = Call {
+  kind: :pan_pan(station: "Solent Coastguard"),
+  name: "Tern",
+  call_sign: "MKL7",
+  mmsi: "235012345",
+  fix: Fix { position: Position.from_degrees(50.2, -1.5), taken_at: now - 2m },
+  nature: "engine failure",
+  help_wanted: "a tow",
+  persons_aboard: 12,
+}
+```
+
+```text
+PAN-PAN, PAN-PAN, PAN-PAN
+Solent Coastguard, Solent Coastguard, Solent Coastguard
+This is Tern, Tern, Tern
+Call sign Mike Kilo Lima seven
+MMSI two three five, zero one two, three four five
+Position five zero degrees one two decimal zero zero zero minutes north, zero zero one degrees three zero decimal zero zero zero minutes west, at one one five five UTC
+Nature of urgency: engine failure
+Help wanted: a tow
+Persons aboard: one two
+Other information: not given
+OVER
+```
+
+## MAYDAY RELAY
+Use a MAYDAY RELAY when another vessel is in grave and imminent danger, and can't call for itself or hasn't been answered. The call's name, call sign and MMSI are still yours. Its fix, nature, help wanted, persons aboard and other information are the other vessel's.
+
+```stet
+call = Call {
+  kind: :relay(station: "", vessel: Vessel { name: "Ada 3", spell_name: true, mmsi: "227000111" }),
+  name: "Tern",
+  call_sign: "MKL7",
+  mmsi: "235012345",
+  fix: Fix { position: Position.from_degrees(50.2, -1.5), taken_at: now - 2m },
+  nature: "sinking",
+  persons_aboard: 2,
+}
+```
+
+```text
+MAYDAY RELAY, MAYDAY RELAY, MAYDAY RELAY
+All stations, all stations, all stations
+This is Tern, Tern, Tern
+Call sign Mike Kilo Lima seven
+MMSI two three five, zero one two, three four five
+MAYDAY Ada three, I spell: Alfa Delta Alfa, three, call sign not given, MMSI two two seven, zero zero zero, one one one
+Position five zero degrees one two decimal zero zero zero minutes north, zero zero one degrees three zero decimal zero zero zero minutes west, at one one five five UTC
+Nature of distress: sinking
+Help wanted: not given
+Persons aboard: two
+Other information: not given
+OVER
+```
+
+## Using the package
 demo/main.stet is a whole program to start from. The parts come in the ITU's order. A number that was typed as a word, such as "twelve", stays as it is.
 
 A negative number that's typed with a hyphen is read with "dash", so "air -15" is "air dash one five". Only the true minus sign, − (U+2212), is read as "minus".
 
+An MMSI that isn't nine digits, ignoring spaces and dashes, is spelled and followed by "warning, this MMSI may be wrong". It never gets a call refused.
+
 | Name | What it is |
 |-|-|
-| `Call` | `name`, `spell_name`, `call_sign`, `mmsi`, `fix`, `nature`, `persons_aboard`, `help_wanted` and `other_information`. Any of them can be left out. |
+| `Call` | `kind`, `name`, `spell_name`, `call_sign`, `mmsi`, `fix`, `nature`, `persons_aboard`, `help_wanted` and `other_information`. Any of them can be left out. |
+| `Kind` | `:mayday`, `:pan_pan(station)` or `:relay(station, vessel)`. To call all stations, give `""` as the station. |
+| `Vessel` | The other vessel in a relay: `name`, `spell_name`, `call_sign` and `mmsi`. Any of them can be left out. |
 | `script(call, now, max_fix_age)` | Returns a `Script`. It fails with `:stale_fix(age)` if the fix is older than the limit, and `:future_fix(lead)` if it's dated further ahead than that. |
 | `script_allowing_stale_fix(call, now, max_fix_age)` | The same, but it lets those fixes through with a warning. |
 | `Script.text()` | The whole script. To show a part at a time, use `lines`, each of which has a `part` and a `text()`. |
+| `Part` | `opening`, `station`, `name`, `call_sign`, `mmsi`, `heading`, `position`, `nature`, `help`, `persons`, `other_information` or `closing`. A PAN-PAN has `pan_pan_opening` and `pan_pan_nature` in place of `opening` and `nature`, and a relay opens with `relay_opening`. No kind has every part, so find a line by its `part`, and not by its index. |
 | `Position.from_degrees(latitude, longitude)` | Takes decimal degrees, with south and west negative, and rounds to a thousandth of a minute. It fails with `:bad_latitude` or `:bad_longitude`. |
 | `Position { latitude, longitude }` | Takes a `Latitude` and a `Longitude`, as in `Latitude { degrees: 50, minutes: 12.345, hemisphere: :north }`. |
 
 ## Stale fixes
-`script_allowing_stale_fix` ends a stale position with its age, as in "warning, this fix is two five minutes old". It's an opt-out, so a program can ban it in its package.stet:
+`script_allowing_stale_fix` ends a stale position with its age, as in "warning, this fix is two five minutes old". It's an opt-out, so a program can ban it in its package.stet, which covers all three kinds of call:
 
 ```text
 limits
@@ -80,11 +149,16 @@ With either function and under any limit, a fix that's dated more than a minute 
 
 ## What's proved
 These hold for every script that either function returns.
-- The script's first line is MAYDAY, exactly three times. It has each of its eight parts once, in the order above, and each line has its own part's words after that part's lead. `Part.all` is in the same order.
+- The script's first line is its own kind's signal, exactly three times. It has each of that kind's parts once, in the order above, and no others. Each line has its own part's words after that part's lead. `Part.all` is in the same order.
+- The heading has the name, call sign and MMSI of the vessel in distress, with any note or warning, and nothing else. The name is said once, and is only spelled there in a relay that asks for it.
+- In a relay, the heading depends on nothing but the other vessel, and the lines before it on nothing but the station and your own name, call sign and MMSI.
+- In a PAN-PAN, no lead and no word that the script adds has "MAYDAY" or "distress" in it.
+- An MMSI of nine digits, ignoring spaces and dashes, is read in three groups of three. Any other that's given is spelled, and has its warning.
+- The station is said three times and never spelled. If it's missing, all stations are called.
 - Each part speaks exactly its own digits, in order, each as its own word. That covers the digits in typed text, the position, the time and age of the fix, and the persons aboard. None of the numerals 0 to 9 is left in the text. No word is added that reads a number as a whole, though the leads of the lines and the code words are only tested for that.
-- The name, the nature of the distress and the help wanted keep every letter that was typed, in order, at any length and in any script, once a character such as ½ or ⑫ is written out in digits. Their spaces and marks, such as "dash" and "decimal", are read as NOTES.md says.
+- The names, the station, the nature, the help wanted and the other information keep every letter that was typed, in order, at any length and in any script, once a character such as ½ or ⑫ is written out in digits. Their spaces and marks, such as "dash" and "decimal", are read as NOTES.md says.
 - No part adds the word "minus" unless its own text has the true minus sign in it, once it's written out in digits.
-- A spelled name or call sign has one word for each character, in order, apart from accents and invisible characters, once a letter such as É or ﬁ is in its plain form. Each letter from A to Z gets a code word that starts with it, the marks `- / . , & ' ’` are named, and any other letter or mark is kept. A call sign that was given never comes out silent.
+- A spelled name, call sign or MMSI has one word for each character, in order, apart from accents and invisible characters, once a letter such as É or ﬁ is in its plain form. Each letter from A to Z gets a code word that starts with it, the marks `- / . , & ' ’` are named, and any other letter or mark is kept. A call sign that was given never comes out silent.
 - A part gets its note if it's none, or is text with no letter or number in any script, once it's written out in digits. Any other part is read out.
 - A position is its latitude and then its longitude, each with its units, and each followed by its own hemisphere. The hour and minute of the fix come next.
 - A stale fix that's let through has a warning with its age. Its hours and minutes add up to at least the true age, and to less than a minute more.
@@ -95,7 +169,7 @@ And of the functions themselves:
 - Neither function panics or loops forever, and nor does `Script.text()`, unless memory runs out.
 - `from_degrees` accepts just the positions that are on the earth, says which coordinate it refused, and never panics. It takes each hemisphere from its number's sign, and is off by at most half a thousandth of a minute, give or take the rounding of floats.
 
-The proofs rely on the `unicode` package to say which characters are letters, digits, spaces and invisible. They can't tell whether the fix and the time that you pass are true.
+The proofs rely on the `unicode` package to say which characters are letters, digits, spaces and invisible. They can't tell whether the fix and the time that you pass are true, or whether the fix in a relay is the other vessel's.
 
 ## What's only tested
 - The words that lead each line after the first, such as "Persons aboard:", and the wording of a refusal.

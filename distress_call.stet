@@ -1,5 +1,5 @@
-// Writes the script of a spoken distress call, in a fixed order and with every number read digit by
-// digit.
+// Writes the script of a spoken MAYDAY, PAN-PAN or MAYDAY RELAY, in a fixed order and with every
+// number read digit by digit.
 
 pub module
 

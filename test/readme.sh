@@ -22,17 +22,41 @@ run() {
   ./program > printed
 }
 
-block 1 | run 3 2m
-block 2 | diff - printed
+# Prints the first example, with the call in block $1 in place of its own.
+with_call() {
+  block 1 | sed '/^  call = /,$d'
+  block "$1" | sed 's/^/  /'
+  block 1 | sed -n '/If the fix is refused/,$p'
+}
 
-block 1 | run 0 25m
-grep "^Position five zero .* at one one three five UTC, warning, this fix is two five minutes old$" printed
+# The MAYDAY, the PAN-PAN and the relay, each with what it should print.
+block 1 > mayday.example
+block 2 > mayday.expected
+with_call 3 > pan_pan.example
+block 4 > pan_pan.expected
+with_call 5 > relay.example
+block 6 > relay.expected
 
-# With the ban, the other fallback takes the place of the example's own.
-{ echo; block 3; } >> package.stet
-{
-  block 1 | sed '/^  script = /,$d'
-  block 4 | sed 's/^/  /'
-  block 1 | sed -n '/Console.print/,$p'
-} | run 0 25m
-grep -x "Position not given" printed
+for kind in mayday pan_pan relay; do
+  run 3 2m < $kind.example
+  diff $kind.expected printed
+
+  run 0 25m < $kind.example
+  grep "^Position five zero .* at one one three five UTC, warning, this fix is two five minutes old$" printed
+done
+
+{ echo; block 7; } >> package.stet
+for kind in mayday pan_pan relay; do
+  # With the ban, the example's own fallback can't be built.
+  cp $kind.example src/main.stet
+  if stet build src/main.stet --dev -o program > errors 2>&1; then exit 1; fi
+  grep "script_allowing_stale_fix, which nobody may use" errors
+
+  # The other fallback takes its place, and makes the same call without the stale fix.
+  {
+    sed '/^  script = /,$d' $kind.example
+    block 8 | sed 's/^/  /'
+    sed -n '/Console.print/,$p' $kind.example
+  } | run 0 25m
+  sed 's/^Position .*/Position not given/' $kind.expected | diff - printed
+done
