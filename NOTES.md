@@ -1,7 +1,7 @@
 # Notes
 
 ## Open questions about the spec
-None.
+- Should a relay be able to give the other vessel's usual crew? The ticket says to speak my usual crew whenever the persons aboard are missing. But in a relay that line is about the other vessel, so rescuers would search for my boat's number of people, against rule 12. So a relay never speaks my usual crew, and says "Persons aboard: not given". The other vessel has no usual crew of its own, since the ticket doesn't ask for one.
 
 ## Rules that must always hold
 1. Every digit of every number is spoken, in order, as its own word. No number is read as a whole.
@@ -18,9 +18,11 @@ None.
 9. A position is always on the earth.
 10. A fix that's dated more than a minute ahead is never spoken without "warning, the age of this fix is unknown", whatever my limit, with or without the option.
 11. The script never adds a "minus" unless I typed the true minus sign, − (U+2212).
-12. In a relay, the two vessels are never mixed up. Nothing of mine is spoken in the heading or fills a gap there, and nothing of theirs comes before it.
+12. In a relay, the two vessels are never mixed up. Nothing of mine is spoken in the heading or fills a gap there, and nothing of theirs comes before it. All that follows the heading is theirs too, so my usual crew is never spoken in a relay.
 13. The script never adds "MAYDAY" or "distress" to a PAN-PAN. A word that I typed myself is kept.
 14. A plain MAYDAY can't be given a station, and only a relay can be given a second vessel.
+15. The usual crew never sounds like a head count. It's only ever spoken after "not given, usually", digit by digit.
+16. A count of the persons aboard that I gave, even 0, is never replaced or changed by the usual crew.
 
 ## Other rules that a user would notice
 - Text with no letter or number in it, such as "?", an accent on its own or a symbol such as 🔥, counts as missing. A character that Unicode doesn't define counts as a letter.
@@ -38,6 +40,7 @@ None.
 - The heading is "MAYDAY NAME, call sign SIGN, MMSI NUMBER", each with the same words as in its own line, including any note or warning. The name is said once. It's only spelled there in a relay, if that's asked for of the other vessel.
 - An MMSI that's exactly nine digits, ignoring spaces and dashes, is read in three groups of three. Any dash is ignored, and so is the true minus sign. The digits may be of any script, and a character such as ⑫ counts as the digits that it stands for.
 - Any other MMSI is spelled as a call sign is, and followed by "warning, this MMSI may be wrong".
+- If a MAYDAY or a PAN-PAN has a usual crew, even 0, and no persons aboard, its line is "Persons aboard: not given, usually NUMBER".
 - Other information is read as the help wanted is.
 - The time of the fix is spoken as its hour and minute in UTC, with the seconds dropped.
 - A fix's age is spoken in hours and minutes, rounded up to the minute. A fix that's a day old or more says its age even if the limit allows it, since no date is spoken.
