@@ -12,14 +12,15 @@ import ./speech {
 import ./spelling { is_spelling_of, spelled, spelling_is_never_silent }
 
 // Any part may be left out, since a call with a gap in it is better than no call. The name, the
-// call sign and the MMSI are always the caller's own. In a relay, the fix and the fields after it
-// are about the other vessel.
+// call sign, the MMSI and the usual crew are always the caller's own. In a relay, the fix and the
+// fields after it are about the other vessel.
 pub data Call {
   kind: Kind = :mayday,
   name: Text = "",
   spell_name: Bool = false,
   call_sign: Text = "",
   mmsi: Text = "",
+  usual_crew: Size? = none,
   fix: Fix? = none,
   nature: Text = "",
   persons_aboard: Size? = none,
@@ -54,15 +55,16 @@ internal fn compose(call: Call, now: Moment, max_age: AgeLimit) -> Script {
       [Line(:opening, [])]
         + caller_lines(call)
         + [heading_line(vessel)]
-        + report_lines(call, :nature, now, max_age)
+        + report_lines(call, :nature, call.usual_crew, now, max_age)
     }
     :pan_pan(station) => [Line(:pan_pan_opening, []), station_line(station)]
       + caller_lines(call)
-      + report_lines(call, :pan_pan_nature, now, max_age)
+      + report_lines(call, :pan_pan_nature, call.usual_crew, now, max_age)
+    // The caller's usual crew says nothing of how many are aboard the other vessel.
     :relay(station, vessel) => [Line(:relay_opening, []), station_line(station)]
       + caller_lines(call)
       + [heading_line(vessel)]
-      + report_lines(call, :nature, now, max_age)
+      + report_lines(call, :nature, usual_crew: none, now, max_age)
   })
 }
 
@@ -72,12 +74,18 @@ fn caller_lines(call: Call) -> List<Line> {
 }
 
 // Says where the trouble is and what it is, and ends the call.
-fn report_lines(call: Call, nature: Part, now: Moment, max_age: AgeLimit) -> List<Line> {
+fn report_lines(
+  call: Call,
+  nature: Part,
+  usual_crew: Size?,
+  now: Moment,
+  max_age: AgeLimit,
+) -> List<Line> {
   [
     position_line(call.fix, now, max_age),
     text_line(nature, call.nature),
     text_line(:help, call.help_wanted),
-    persons_line(call.persons_aboard),
+    persons_line(call.persons_aboard, usual_crew),
     text_line(:other_information, call.other_information),
     Line(:closing, []),
   ]
@@ -182,12 +190,13 @@ fn text_line(part: Part, text: Str) -> Line {
   Line(part, typed.spoken())
 }
 
-fn persons_line(persons: Size?) -> Line {
-  claim result.part is :persons and says_count(result.words, persons)
+fn persons_line(persons: Size?, usual_crew: Size?) -> Line {
+  claim result.part is :persons and says_persons(result.words, persons, usual_crew)
   claim not says_distress(result.words)
 
-  count = persons else return missing(:persons)
-  Line(:persons, number(count))
+  if persons is some(count) { return Line(:persons, number(count)) }
+  usual = usual_crew else return missing(:persons)
+  Line(:persons, [Word.plain("not given, usually")] + number(usual))
 }
 
 fn missing(part: Part) -> Line { Line(part, [:plain("not given")]) }
@@ -237,7 +246,7 @@ spec fn says_part(line: Line, call: Call, now: Moment, max_age: Duration) -> Boo
     :position => says_fix(words, call.fix, now, max_age)
     :nature | :pan_pan_nature => says_text(words, call.nature)
     :help => says_text(words, call.help_wanted)
-    :persons => says_count(words, call.persons_aboard)
+    :persons => says_persons(words, call.persons_aboard, usual_crew_in_distress(call))
     :other_information => says_text(words, call.other_information)
   }
 }
@@ -284,6 +293,11 @@ spec fn station_of(call: Call) -> Str {
 spec fn vessel_in_distress(call: Call) -> Vessel {
   if call.kind is :relay(_, other) { return other }
   Vessel { name: call.name, call_sign: call.call_sign, mmsi: call.mmsi }
+}
+
+// Nobody gives the usual crew of the other vessel in a relay.
+spec fn usual_crew_in_distress(call: Call) -> Size? {
+  if call.kind is :relay(_, _) { none } else { call.usual_crew }
 }
 
 spec fn says_station(words: [Word], station: Str) -> Bool {
@@ -359,6 +373,15 @@ spec fn says_mmsi(words: [Word], text: Str) -> Bool {
 spec fn says_fix(words: [Word], given: Fix?, now: Moment, max_age: Duration) -> Bool {
   known = given else return is_note(words)
   is_reading_of(words, known, now, max_age)
+}
+
+spec fn says_persons(words: [Word], counted: Size?, usual_crew: Size?) -> Bool {
+  if counted is none and usual_crew is some(usual) {
+    return words == [Word.plain("not given, usually")] + digit_words(usual, 1)
+      and digits_spoken(words) == digits_of(usual, 1)
+  }
+
+  says_count(words, counted)
 }
 
 spec fn says_count(words: [Word], given: Size?) -> Bool {

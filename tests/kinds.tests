@@ -235,7 +235,14 @@ test "a relay is my own first lines, and then the other vessel's MAYDAY from its
   other: Vessel,
 ) {
   mine = Call { ..call, kind: :mayday, fix: fix_aged(2m) }
-  theirs = Call { ..mine, name: other.name, call_sign: other.call_sign, mmsi: other.mmsi }
+  theirs = Call {
+    ..mine,
+    name: other.name,
+    call_sign: other.call_sign,
+    mmsi: other.mmsi,
+    usual_crew: none,
+  }
+
   relayed = lines_of(Call { ..mine, kind: :relay("", Vessel { ..other, spell_name: false }) })
   expect relayed[2..5] == lines_of(mine)[1..4]
   expect relayed[5..] == lines_of(theirs)[4..]
@@ -255,4 +262,82 @@ test "a fix that's dated ahead is warned of or refused in every kind of call" {
   call = Call { ..each(mayday(), pan_pan(), relay()), fix: fix_aged(-5m) }
   expect lines_of(call).any(line => line.ends_with("UTC, warning, the age of this fix is unknown"))
   expect script(call, noon, 4m) fails :future_fix(5m)
+}
+
+fn uncounted() -> Call {
+  Call { name: "Tern", call_sign: "MKL7", mmsi: "235012345", usual_crew: 4, fix: fix_aged(2m) }
+}
+
+test "a MAYDAY says the usual crew if nobody has counted heads" {
+  expect lines_of(uncounted()) == [
+    "MAYDAY, MAYDAY, MAYDAY",
+    "This is Tern, Tern, Tern",
+    "Call sign Mike Kilo Lima seven",
+    "MMSI two three five, zero one two, three four five",
+    "MAYDAY Tern, call sign Mike Kilo Lima seven, "
+      + "MMSI two three five, zero one two, three four five",
+    position,
+    "Nature of distress: not given",
+    "Help wanted: not given",
+    "Persons aboard: not given, usually four",
+    "Other information: not given",
+    "OVER",
+  ]
+}
+
+test "a count is said in place of the usual crew, even if it's 0" {
+  var expected = lines_of(uncounted())
+  for (count, said) in [(6, "Persons aboard: six"), (0, "Persons aboard: zero")] {
+    expected[8] = said
+    expect lines_of(Call { ..uncounted(), persons_aboard: count }) == expected
+  }
+}
+
+test "the usual crew is read digit by digit, and 0 isn't the same as none" {
+  expect lines_of(Call { ..uncounted(), usual_crew: 120 })[8]
+    == "Persons aboard: not given, usually one two zero"
+  expect lines_of(Call { ..uncounted(), usual_crew: 0 })[8]
+    == "Persons aboard: not given, usually zero"
+  expect lines_of(Call { ..uncounted(), usual_crew: none })[8] == "Persons aboard: not given"
+}
+
+test "a PAN-PAN says the usual crew too" {
+  call = Call {
+    kind: :pan_pan(station: ""),
+    name: "Tern",
+    usual_crew: 12,
+    nature: "engine failure",
+  }
+
+  expect lines_of(call) == [
+    "PAN-PAN, PAN-PAN, PAN-PAN",
+    "All stations, all stations, all stations",
+    "This is Tern, Tern, Tern",
+    "Call sign not given",
+    "MMSI not given",
+    "Position not given",
+    "Nature of urgency: engine failure",
+    "Help wanted: not given",
+    "Persons aboard: not given, usually one two",
+    "Other information: not given",
+    "OVER",
+  ]
+}
+
+test "a stale fix is refused or warned of as before, in a call with a usual crew" {
+  call = Call { ..uncounted(), fix: fix_aged(25m) }
+  expect script(call, noon, limit) fails :stale_fix(25m)
+
+  var expected = lines_of(uncounted())
+  expected[5] =
+    position.replace("five eight UTC", "three five UTC, warning, this fix is two five minutes old")
+  expect script_allowing_stale_fix(call, noon, limit).text() == expected.join("\n")
+}
+
+test "my usual crew is never given as the other vessel's in a relay" {
+  var expected = lines_of(relay())
+  expect lines_of(Call { ..relay(), usual_crew: 4 }) == expected
+
+  expected[9] = "Persons aboard: not given"
+  expect lines_of(Call { ..relay(), usual_crew: 4, persons_aboard: none }) == expected
 }
