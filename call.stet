@@ -6,8 +6,8 @@ import ./phrase { Phrase }
 import ./phrase_rules { chars_of, digits_written, is_blank, reading, tidied }
 import ./script { Line, Part, Script, is_mayday, is_pan_pan, is_relay }
 import ./speech {
-  Word, digit_words, digits_of, digits_spoken, is_speakable, names_distress, number, says_distress,
-  says_minus,
+  Word, digit_words, digits_of, digits_spoken, is_speakable, last_number_heard, names_distress,
+  number, number_is_heard, says_distress, says_minus,
 }
 import ./spelling { is_spelling_of, spelled, spelling_is_never_silent }
 
@@ -41,6 +41,7 @@ internal fn compose(call: Call, now: Moment, max_age: AgeLimit) -> Script {
   claim says_every_part(result.lines, call, now, max_age)
   claim adds_no_minus(result.lines, call)
   claim raises_no_false_alarm(result.lines, call)
+  claim gives_no_false_count(result.lines, call)
 
   // The two lemmas on relays can't see this code, so these tell them what each line is made from.
   claim if call.kind is :relay(_, vessel) { result.lines[5] == heading_line(vessel) }
@@ -192,9 +193,14 @@ fn text_line(part: Part, text: Str) -> Line {
 
 fn persons_line(persons: Size?, usual_crew: Size?) -> Line {
   claim result.part is :persons and says_persons(result.words, persons, usual_crew)
+  claim if persons is some(count) { last_number_heard(result.words) == count }
   claim not says_distress(result.words)
 
-  if persons is some(count) { return Line(:persons, number(count)) }
+  if persons is some(count) {
+    proof number_is_heard([], count, 1)
+    return Line(:persons, number(count))
+  }
+
   usual = usual_crew else return missing(:persons)
   Line(:persons, [Word.plain("not given, usually")] + number(usual))
 }
@@ -280,6 +286,21 @@ pub spec fn adds_no_minus(lines: [Line], call: Call) -> Bool {
 pub spec fn raises_no_false_alarm(lines: [Line], call: Call) -> Bool {
   call.kind is not :pan_pan(_) or every line in lines {
     not names_distress(line.part.lead) and not says_distress(line.words)
+  }
+}
+
+// Whether rescuers hear just the count that was given, or else are first told that there's none. In
+// a relay they then hear no number, since any would be taken for the other vessel's.
+pub spec fn gives_no_false_count(lines: [Line], call: Call) -> Bool {
+  every line in lines {
+    line.part is not :persons
+      or if call.persons_aboard is some(count) {
+        last_number_heard(line.words) == count and every word in line.words { word is :digit(_) }
+      } else {
+        digits_spoken(line.words).is_empty()
+          or (call.kind is not :relay(_, _)
+            and line.words.first() is some(:plain("not given, usually")))
+      }
   }
 }
 

@@ -38,6 +38,7 @@ pub fn script(call: Call, now: Moment, max_fix_age: AgeLimit) -> Script fails Re
   claim if succeeds { calls.warns_of_wrong_clock(result.lines, call, now) }
   claim if succeeds { calls.adds_no_minus(result.lines, call) }
   claim if succeeds { calls.raises_no_false_alarm(result.lines, call) }
+  claim if succeeds { calls.gives_no_false_count(result.lines, call) }
   claim if fails :stale_fix(age) {
     call.fix is some(fix) and age == now - fix.taken_at and age > max_fix_age
   }
@@ -65,6 +66,7 @@ pub restricted fn script_allowing_stale_fix(
   claim calls.warns_of_wrong_clock(result.lines, call, now)
   claim calls.adds_no_minus(result.lines, call)
   claim calls.raises_no_false_alarm(result.lines, call)
+  claim calls.gives_no_false_count(result.lines, call)
   claim never panics
   claim terminates
 

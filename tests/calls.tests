@@ -272,3 +272,22 @@ test "the option changes nothing in a call that would be accepted" (
 
   expect accepted.text() == text
 }
+
+test "the usual crew only ever adds itself to a note that my own persons aboard are missing" (
+  call: Call,
+  usual_crew: Size,
+  now: Moment,
+) {
+  var expected = script_allowing_stale_fix(Call { ..call, usual_crew: none }, now, 10m)
+    .text()
+    .lines()
+    .map(line => "{line}")
+  if call.persons_aboard is none and call.kind is not :relay(_, _) {
+    as_count =
+      line_of(Call { persons_aboard: usual_crew }, :persons).trim_prefix("Persons aboard: ")
+    expected[8] = "Persons aboard: not given, usually {as_count}"
+  }
+
+  expect script_allowing_stale_fix(Call { ..call, usual_crew }, now, 10m).text()
+    == expected.join("\n")
+}
