@@ -78,7 +78,7 @@ OVER
 ```
 
 ## MAYDAY RELAY
-Use a MAYDAY RELAY when another vessel is in grave and imminent danger, and can't call for itself or hasn't been answered. The call's name, call sign and MMSI are still yours. Its fix, nature, help wanted, persons aboard and other information are the other vessel's.
+Use a MAYDAY RELAY when another vessel is in grave and imminent danger, and can't call for itself or hasn't been answered. The call's name, call sign, MMSI and usual crew are still yours. Its fix, nature, help wanted, persons aboard and other information are the other vessel's.
 
 ```stet
 call = Call {
@@ -107,6 +107,21 @@ Other information: not given
 OVER
 ```
 
+## The usual crew
+There may be no time to count heads. So give the number that your boat usually carries as `usual_crew`, beside its name, call sign and MMSI, and keep `persons_aboard` for a real count.
+
+```stet
+call = Call { name: "Tern", call_sign: "MKL7", mmsi: "235012345", usual_crew: 4 }
+```
+
+If the persons aboard are left out, a MAYDAY or a PAN-PAN then has this line:
+
+```text
+Persons aboard: not given, usually four
+```
+
+If they're given, even as 0, the usual crew isn't spoken. Nor is it ever spoken in a relay, where the persons aboard are the other vessel's and your crew says nothing about them.
+
 ## Using the package
 demo/main.stet is a whole program to start from. The parts come in the ITU's order. A number that was typed as a word, such as "twelve", stays as it is.
 
@@ -116,7 +131,7 @@ An MMSI that isn't nine digits, ignoring spaces and dashes, is spelled and follo
 
 | Name | What it is |
 |-|-|
-| `Call` | `kind`, `name`, `spell_name`, `call_sign`, `mmsi`, `fix`, `nature`, `persons_aboard`, `help_wanted` and `other_information`. Any of them can be left out. |
+| `Call` | `kind`, `name`, `spell_name`, `call_sign`, `mmsi`, `usual_crew`, `fix`, `nature`, `persons_aboard`, `help_wanted` and `other_information`. Any of them can be left out. |
 | `Kind` | `:mayday`, `:pan_pan(station)` or `:relay(station, vessel)`. To call all stations, give `""` as the station. |
 | `Vessel` | The other vessel in a relay: `name`, `spell_name`, `call_sign` and `mmsi`. Any of them can be left out. |
 | `script(call, now, max_fix_age)` | Returns a `Script`. It fails with `:stale_fix(age)` if the fix is older than the limit, and `:future_fix(lead)` if it's dated further ahead than that. |
@@ -152,10 +167,11 @@ These hold for every script that either function returns.
 - The script's first line is its own kind's signal, exactly three times. It has each of that kind's parts once, in the order above, and no others. Each line has its own part's words after that part's lead. `Part.all` is in the same order.
 - The heading has the name, call sign and MMSI of the vessel in distress, with any note or warning, and nothing else. The name is said once, and is only spelled there in a relay that asks for it.
 - In a relay, the heading depends on nothing but the other vessel, and the lines before it on nothing but the station and your own name, call sign and MMSI.
+- If the persons aboard are given, their line has that count and nothing else, whatever the usual crew. If they aren't, it says "not given". In a MAYDAY or a PAN-PAN that has a usual crew, ", usually" and its digits follow. The usual crew is spoken nowhere else, and never in a relay.
 - In a PAN-PAN, no lead and no word that the script adds has "MAYDAY" or "distress" in it.
 - An MMSI of nine digits, ignoring spaces and dashes, is read in three groups of three. Any other that's given is spelled, and has its warning.
 - The station is said three times and never spelled. If it's missing, all stations are called.
-- Each part speaks exactly its own digits, in order, each as its own word. That covers the digits in typed text, the position, the time and age of the fix, and the persons aboard. None of the numerals 0 to 9 is left in the text. No word is added that reads a number as a whole, though the leads of the lines and the code words are only tested for that.
+- Each part speaks exactly its own digits, in order, each as its own word. That covers the digits in typed text, the position, the time and age of the fix, the persons aboard and the usual crew. None of the numerals 0 to 9 is left in the text. No word is added that reads a number as a whole, though the leads of the lines and the code words are only tested for that.
 - The names, the station, the nature, the help wanted and the other information keep every letter that was typed, in order, at any length and in any script, once a character such as ½ or ⑫ is written out in digits. Their spaces and marks, such as "dash" and "decimal", are read as NOTES.md says.
 - No part adds the word "minus" unless its own text has the true minus sign in it, once it's written out in digits.
 - A spelled name, call sign or MMSI has one word for each character, in order, apart from accents and invisible characters, once a letter such as É or ﬁ is in its plain form. Each letter from A to Z gets a code word that starts with it, the marks `- / . , & ' ’` are named, and any other letter or mark is kept. A call sign that was given never comes out silent.
@@ -179,4 +195,4 @@ The proofs rely on the `unicode` package to say which characters are letters, di
 - That the ban works, and that the examples on this page do what it says.
 
 ## What's checked at run time
-The ranges of a latitude, a longitude, a count and an age limit are checked as they're made. One that's out of range is the caller's bug, and panics, so give numbers from a receiver to `from_degrees`. It's proved that no latitude over 90 degrees, longitude over 180 or minutes of 60 or more can pass that check.
+The ranges of a latitude, a longitude, a count, a usual crew and an age limit are checked as they're made. One that's out of range is the caller's bug, and panics, so give numbers from a receiver to `from_degrees`. It's proved that no latitude over 90 degrees, longitude over 180 or minutes of 60 or more can pass that check.

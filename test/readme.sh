@@ -45,7 +45,12 @@ for kind in mayday pan_pan relay; do
   grep "^Position five zero .* at one one three five UTC, warning, this fix is two five minutes old$" printed
 done
 
-{ echo; block 7; } >> package.stet
+# The usual crew, with the line that it should give.
+with_call 7 | run 3 2m
+block 8 > usual_crew.expected
+grep "^Persons aboard" printed | diff usual_crew.expected -
+
+{ echo; block 9; } >> package.stet
 for kind in mayday pan_pan relay; do
   # With the ban, the example's own fallback can't be built.
   cp $kind.example src/main.stet
@@ -55,7 +60,7 @@ for kind in mayday pan_pan relay; do
   # The other fallback takes its place, and makes the same call without the stale fix.
   {
     sed '/^  script = /,$d' $kind.example
-    block 8 | sed 's/^/  /'
+    block 10 | sed 's/^/  /'
     sed -n '/Console.print/,$p' $kind.example
   } | run 0 25m
   sed 's/^Position .*/Position not given/' $kind.expected | diff - printed
