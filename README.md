@@ -163,35 +163,48 @@ The ban doesn't stop your code from passing a long limit or the wrong time.
 With either function and under any limit, a fix that's dated more than a minute ahead of `now` ends with "warning, the age of this fix is unknown".
 
 ## What's proved
-These hold for every script that either function returns.
-- The script's first line is its own kind's signal, exactly three times. It has each of that kind's parts once, in the order above, and no others. Each line has its own part's words after that part's lead. `Part.all` is in the same order.
-- The heading has the name, call sign and MMSI of the vessel in distress, with any note or warning, and nothing else. The name is said once, and is only spelled there in a relay that asks for it.
-- In a relay, the heading depends on nothing but the other vessel, and the lines before it on nothing but the station and your own name, call sign and MMSI.
-- If the persons aboard are given, their line has that count and nothing else, whatever the usual crew. If they aren't, it says "not given". In a MAYDAY or a PAN-PAN that has a usual crew, ", usually" and its digits follow. The usual crew is spoken nowhere else, and never in a relay.
-- In a PAN-PAN, no lead and no word that the script adds has "MAYDAY" or "distress" in it.
-- An MMSI of nine digits, ignoring spaces and dashes, is read in three groups of three. Any other that's given is spelled, and has its warning.
-- The station is said three times and never spelled. If it's missing, all stations are called.
-- Each part speaks exactly its own digits, in order, each as its own word. That covers the digits in typed text, the position, the time and age of the fix, the persons aboard and the usual crew. None of the numerals 0 to 9 is left in the text. No word is added that reads a number as a whole, though the leads of the lines and the code words are only tested for that.
-- The names, the station, the nature, the help wanted and the other information keep every letter that was typed, in order, at any length and in any script, once a character such as ½ or ⑫ is written out in digits. Their spaces and marks, such as "dash" and "decimal", are read as NOTES.md says.
-- No part adds the word "minus" unless its own text has the true minus sign in it, once it's written out in digits.
-- A spelled name, call sign or MMSI has one word for each character, in order, apart from accents and invisible characters, once a letter such as É or ﬁ is in its plain form. Each letter from A to Z gets a code word that starts with it, the marks `- / . , & ' ’` are named, and any other letter or mark is kept. A call sign that was given never comes out silent.
-- A part gets its note if it's none, or is text with no letter or number in any script, once it's written out in digits. Any other part is read out.
-- A position is its latitude and then its longitude, each with its units, and each followed by its own hemisphere. The hour and minute of the fix come next.
-- A stale fix that's let through has a warning with its age. Its hours and minutes add up to at least the true age, and to less than a minute more.
-- A fix that's dated more than a minute ahead, or further ahead than the limit, ends with the warning that its age is unknown. No other fix has that warning.
+These hold for every script that `script` or `script_allowing_stale_fix` returns. A line's *lead* is the fixed words that it starts with, such as "Persons aboard:".
 
-And of the functions themselves:
+**The parts**
+- A script opens with its own kind's signal, exactly three times.
+- It has each of that kind's parts once, in the order shown above, and no others. `Part.all` is in the same order.
+- Each line is its lead, and then that part's own words.
+- A part that's left out gets a note, and so does text with no letter or number in it. Any other part is read out.
+- The station is said three times and never spelled. If it's missing, all stations are called.
+- The heading has the name, call sign and MMSI of the vessel in distress, with any note or warning, and nothing else. It says the name once, and only spells it in a relay that asks for that.
+- In a relay, the heading depends only on the other vessel. The lines before it depend only on the station and your own name, call sign and MMSI.
+- The script never adds "MAYDAY" or "distress" to a PAN-PAN.
+
+**Numbers**
+- Each part speaks exactly its own digits, in order, each as its own word. None of the numerals 0 to 9 is left in the text, and no word is added that reads a number as a whole.
+- If you give the persons aboard, their line has that count and nothing else. If you don't, it says "not given".
+- In a MAYDAY or a PAN-PAN with a usual crew, that "not given" is followed by ", usually" and its digits. The usual crew is spoken nowhere else, and never in a relay.
+- An MMSI of nine digits, ignoring spaces and dashes, is read in three groups of three. Any other is spelled, and has its warning.
+
+**Typed text**
+- The names, the station, the nature, the help wanted and the other information keep every letter that was typed, in order, at any length and in any alphabet.
+- Their spaces and marks are read as NOTES.md says. A mark that it doesn't name, such as the raised point in 1·5, is printed and gets no word.
+- The script only adds "minus" to a part in which you typed the true minus sign.
+- In spelling, each letter from A to Z gets a code word that starts with it, and the marks `- / . , & ' ’` are named. Accents and invisible characters may be dropped, and any other letter or mark is kept, in order.
+- A call sign that was given never comes out silent.
+
+**The fix**
+- It's read as its latitude and then its longitude, each with its units and its own hemisphere, and then the hour and minute when it was taken. A position that you type as text is only text, and gets no hemisphere words.
+- If it's older than the limit, or a day old or more, a warning gives its age, rounded up to the minute. No other fix says its age, so under a long limit one that's nearly a day old can sound new.
+- If it's dated more than a minute ahead, or further ahead than the limit, it ends with the warning that its age is unknown. No other fix has that warning.
+
+These are proved of the functions themselves:
 - `script` refuses a call if its fix is further from `now` than the limit, and at no other time. The refusal has the right reason, and the right length of time.
-- Neither function panics or loops forever, and nor does `Script.text()`, unless memory runs out.
+- `script`, `script_allowing_stale_fix` and `Script.text()` never panic or loop forever, unless memory runs out.
 - `from_degrees` accepts just the positions that are on the earth, says which coordinate it refused, and never panics. It takes each hemisphere from its number's sign, and is off by at most half a thousandth of a minute, give or take the rounding of floats.
 
-The proofs rely on the `unicode` package to say which characters are letters, digits, spaces and invisible. They can't tell whether the fix and the time that you pass are true, or whether the fix in a relay is the other vessel's.
+The proofs rely on the `unicode` package to say which characters are letters, digits, spaces, dashes and invisible. They can't tell whether the fix and the time that you pass are true, or whether the fix in a relay is the other vessel's.
 
 ## What's only tested
-- The words that lead each line after the first, such as "Persons aboard:", and the wording of a refusal.
-- Which digits a character such as ½ or ⑫ stands for, and which plain letters one such as É or ﬁ is spelled as. Tests try every such character, and check that none is written out with a minus sign.
-- How the code words are written.
-- That typed text can't add a line to the script, or leave another script's decimal digits in it. A test tries every character that Unicode has assigned.
+- Turning a character such as ½ or ⑫ into digits, and spelling a letter such as É or ﬁ as plain letters. The rules above are proved of the text that this gives. Tests try every such character, and check that none brings in a minus sign.
+- How the code words and the leads after the first line are written, and so that none of them reads a number as a whole.
+- The wording of a refusal.
+- That typed text can't add a line to the script, or leave digits such as ٣ in it. A test tries every character that Unicode has assigned.
 - That the ban works, and that the examples on this page do what it says.
 
 ## What's checked at run time
