@@ -1,5 +1,5 @@
 #!/bin/sh
-# Runs README.md's examples in a new program, since callers will copy them.
+# Runs README.md's examples and the demo in a new program, since callers will copy them.
 set -e
 
 package=$PWD
@@ -44,6 +44,24 @@ for kind in mayday pan_pan relay; do
   run 0 25m < $kind.example
   grep "^Position five zero .* at one one three five UTC, warning, this fix is two five minutes old$" printed
 done
+
+# Checks that the program in $1 logs the reason $3 for the position $2, and still prints $1's call.
+expect_call_without_position() {
+  sed "s/50\.2[0-9]*, -1\.5/$2/" "$1.example" | run 3 2m 2> logged || { cat logged; exit 1; }
+  grep "the $3 isn't a number from" logged
+  sed -e 's/^Position .*/Position not given/' -e '/^(Giving the position/d' "$1.expected" |
+    diff - printed
+}
+
+sed 's|^import distress_call|import marine/distress_call|' "$package/demo/main.stet" > demo.example
+run 3 2m < demo.example
+cp printed demo.expected
+
+for program in mayday pan_pan relay demo; do
+  expect_call_without_position $program "91.0, 181.0" latitude
+done
+expect_call_without_position mayday "50.0, 358.5" longitude
+expect_call_without_position mayday "0.0 \\/ 0.0, -1.5" latitude
 
 # The usual crew, with the line that it should give.
 with_call 7 | run 3 2m
