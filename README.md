@@ -9,7 +9,8 @@ Use a MAYDAY when your own vessel, or someone aboard, is in grave and imminent d
 ```stet
 import marine/distress_call { Call, Fix, Position, Vessel }
 
-fn main() {
+// With `fails nothing`, the compiler refuses any unhandled failure, which would stop the call.
+fn main() fails nothing {
   now = Clock.now()
   call = Call {
     name: "Sea Fox 2",

@@ -13,7 +13,8 @@ fn print_call(call: Call, now: Moment) {
   Console.print(script.text())
 }
 
-fn main() {
+// With `fails nothing`, the compiler refuses any unhandled failure, which would stop the call.
+fn main() fails nothing {
   now = Clock.now()
   call = Call {
     name: "Sea Fox 2",
