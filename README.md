@@ -9,6 +9,16 @@ Use a MAYDAY when your own vessel, or someone aboard, is in grave and imminent d
 ```stet
 import marine/distress_call { Call, Fix, Position, Vessel }
 
+// A bad position mustn't stop the call, so it's left out, and the script says that it's not given.
+fn fix_at(latitude: F64, longitude: F64, taken_at: Moment) -> Fix? {
+  position = Position.from_degrees(latitude, longitude) catch reason {
+    Log.line("{reason}")
+    return none
+  }
+
+  Fix { position, taken_at }
+}
+
 // With `fails nothing`, the compiler refuses any unhandled failure, which would stop the call.
 fn main() fails nothing {
   now = Clock.now()
@@ -17,7 +27,7 @@ fn main() fails nothing {
     spell_name: true,
     call_sign: "MKLB7",
     mmsi: "235012345",
-    fix: Fix { position: Position.from_degrees(50.20575, -1.5), taken_at: now - 2m },
+    fix: fix_at(50.20575, -1.5, taken_at: now - 2m),
     nature: "holed, 1.5 meters of water in the hull",
     persons_aboard: 12,
   }
@@ -48,6 +58,12 @@ Other information: not given
 OVER
 ```
 
+If the position isn't on the earth, such as the 91, 181 that AIS sends for "not available", the program logs why and makes the same call with "Position not given".
+
+Two other ways of saying "I don't know" are yours to leave out:
+- If your receiver gives 0, 0 for "no fix", leave out the `fix`. That's a real place at sea, so it would be read as your position.
+- If your plotter gives -1 for an unknown count, leave out `persons_aboard` or `usual_crew`. A negative count panics, and there's then no script.
+
 ## PAN-PAN
 Use a PAN-PAN when the matter is urgent but nobody is in grave and imminent danger, as when an engine fails in calm water. With this call in the program above:
 
@@ -57,7 +73,7 @@ call = Call {
   name: "Tern",
   call_sign: "MKL7",
   mmsi: "235012345",
-  fix: Fix { position: Position.from_degrees(50.2, -1.5), taken_at: now - 2m },
+  fix: fix_at(50.2, -1.5, taken_at: now - 2m),
   nature: "engine failure",
   help_wanted: "a tow",
   persons_aboard: 12,
@@ -87,7 +103,7 @@ call = Call {
   name: "Tern",
   call_sign: "MKL7",
   mmsi: "235012345",
-  fix: Fix { position: Position.from_degrees(50.2, -1.5), taken_at: now - 2m },
+  fix: fix_at(50.2, -1.5, taken_at: now - 2m),
   nature: "sinking",
   persons_aboard: 2,
 }
@@ -155,7 +171,9 @@ A program that bans it has to make a refused call without its fix, so the script
 ```stet
 script = distress_call.script(call, now, max_fix_age: 10m) catch refusal {
   Log.line("{refusal}")
-  distress_call.script(Call { ..call, fix: none }, now, max_fix_age: 10m)
+  distress_call.script(Call { ..call, fix: none }, now, max_fix_age: 10m) catch _ {
+    panic("a call with no fix is never refused")
+  }
 }
 ```
 

@@ -13,6 +13,16 @@ fn print_call(call: Call, now: Moment) {
   Console.print(script.text())
 }
 
+// A bad position mustn't stop the call, so it's left out, and the script says that it's not given.
+fn fix_at(latitude: F64, longitude: F64, taken_at: Moment) -> Fix? {
+  position = Position.from_degrees(latitude, longitude) catch reason {
+    Log.line("{reason}")
+    return none
+  }
+
+  Fix { position, taken_at }
+}
+
 // With `fails nothing`, the compiler refuses any unhandled failure, which would stop the call.
 fn main() fails nothing {
   now = Clock.now()
@@ -21,7 +31,7 @@ fn main() fails nothing {
     spell_name: true,
     call_sign: "MKLB7",
     mmsi: "235012345",
-    fix: Fix { position: Position.from_degrees(50.20575, -1.5), taken_at: now - 2m },
+    fix: fix_at(50.20575, -1.5, taken_at: now - 2m),
     nature: "holed, 1.5 meters of water in the hull",
     persons_aboard: 12,
     help_wanted: "pumps and a tow",

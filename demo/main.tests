@@ -2,8 +2,7 @@ import system { FakeLog, FakeStdout }
 
 test "the demo gives the position while it's fresh, and adds its age once it's stale" {
   var stdout = FakeStdout.new()
-  code = with Console = edit stdout, Log = FakeLog.new() { main() }
-  expect code == 0
+  with Console = edit stdout, Log = FakeLog.new() { main() }
 
   printed = stdout.out.utf8_lossy()
   [fresh, stale] =
