@@ -259,6 +259,14 @@ test "a fix that's a day old says so, whatever the limit" {
     .ends_with("UTC, warning, this fix is two four hours zero minutes old")
 }
 
+test "a fix that's 12 hours old or more says its age, so yesterday's doesn't sound new" {
+  expect position_ahead(30s - 24h, 24h)
+    .ends_with("at one two zero zero UTC, warning, this fix is two four hours zero minutes old")
+  expect position_ahead(-12h, 24h)
+    .ends_with("at zero zero zero zero UTC, warning, this fix is one two hours zero minutes old")
+  expect position_ahead(1s - 12h, 24h).ends_with("at zero zero zero zero UTC")
+}
+
 test "the option changes nothing in a call that would be accepted" (
   call: Call,
   now: Moment,
