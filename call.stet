@@ -267,6 +267,15 @@ pub spec fn warns_of_wrong_clock(lines: [Line], call: Call, now: Moment) -> Bool
   }
 }
 
+// Whether the rescuers are told the age of a fix that's 12 hours old or more, whose time alone
+// could be taken for today's. No limit excuses this either.
+pub spec fn warns_of_old_fix(lines: [Line], call: Call, now: Moment) -> Bool {
+  given = call.fix else return true
+  now.micros() < given.taken_at.micros() + 12h.micros() or any line in lines {
+    line.part is :position and line.words.has(:plain("warning, this fix is"))
+  }
+}
+
 // Whether a part only says "minus" if the true minus sign was typed in that part.
 pub spec fn adds_no_minus(lines: [Line], call: Call) -> Bool {
   every line in lines {

@@ -36,6 +36,7 @@ pub fn script(call: Call, now: Moment, max_fix_age: AgeLimit) -> Script fails Re
   claim fails == (call.fix is some(fix) and not fixes.is_fresh(fix, now, max_fix_age))
   claim if succeeds { calls.says_every_part(result.lines, call, now, max_fix_age) }
   claim if succeeds { calls.warns_of_wrong_clock(result.lines, call, now) }
+  claim if succeeds { calls.warns_of_old_fix(result.lines, call, now) }
   claim if succeeds { calls.adds_no_minus(result.lines, call) }
   claim if succeeds { calls.raises_no_false_alarm(result.lines, call) }
   claim if succeeds { calls.gives_no_false_count(result.lines, call) }
@@ -64,6 +65,7 @@ pub restricted fn script_allowing_stale_fix(
   weakens "The position may be out of date, so rescuers may search where the vessel no longer is."
   claim calls.says_every_part(result.lines, call, now, max_fix_age)
   claim calls.warns_of_wrong_clock(result.lines, call, now)
+  claim calls.warns_of_old_fix(result.lines, call, now)
   claim calls.adds_no_minus(result.lines, call)
   claim calls.raises_no_false_alarm(result.lines, call)
   claim calls.gives_no_false_count(result.lines, call)

@@ -103,7 +103,7 @@ pub proof fn never_sounds_fresher(fix: Fix, now: Moment, max_age: AgeLimit) {
   spec age = (now - fix.taken_at).micros()
   spec heard = minutes_heard(warning_words(fix, now, max_age)) * 60_000_000
 
-  claim if age > max_age.micros() or age >= 24h.micros() { age <= heard < age + 60_000_000 }
+  claim if age > max_age.micros() or age >= 12h.micros() { age <= heard < age + 60_000_000 }
 
   if is_old(fix, now, max_age) { age_is_heard(spoken_minutes(now - fix.taken_at)) }
 }
