@@ -23,6 +23,7 @@
 14. A plain MAYDAY can't be given a station, and only a relay can be given a second vessel.
 15. The usual crew never sounds like a head count. It's only ever spoken after "not given, usually", digit by digit.
 16. A count of the persons aboard that I gave, even 0, is never replaced or changed by the usual crew.
+17. A fix that's 12 hours old or more is never spoken without its age, whatever my limit, with or without the option.
 
 ## Other rules that a user would notice
 - Text with no letter or number in it, such as "?", an accent on its own or a symbol such as 🔥, counts as missing. A character that Unicode doesn't define counts as a letter.
@@ -43,5 +44,5 @@
 - If a MAYDAY or a PAN-PAN has a usual crew, even 0, and no persons aboard, its line is "Persons aboard: not given, usually NUMBER".
 - Other information is read as the help wanted is.
 - The time of the fix is spoken as its hour and minute in UTC, with the seconds dropped.
-- A fix's age is spoken in hours and minutes, rounded up to the minute. A fix that's a day old or more says its age even if the limit allows it, since no date is spoken.
+- A fix's age is spoken in hours and minutes, rounded up to the minute.
 - A fix that's dated ahead is refused only if it's further ahead than the age limit. If the option lets it through, it has the warning that its age is unknown, even under a limit of less than a minute. Any other fix that's ahead by a minute or less has no warning.

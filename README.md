@@ -179,7 +179,7 @@ script = distress_call.script(call, now, max_fix_age: 10m) catch refusal {
 
 The ban doesn't stop your code from passing a long limit or the wrong time.
 
-With either function and under any limit, a fix that's dated more than a minute ahead of `now` ends with "warning, the age of this fix is unknown".
+With either function and under any limit, a fix that's 12 hours old or more says its age, since no date is spoken. One that's dated more than a minute ahead of `now` ends with "warning, the age of this fix is unknown".
 
 ## What's proved
 These hold for every script that `script` or `script_allowing_stale_fix` returns. A line's *lead* is the fixed words that it starts with, such as "Persons aboard:".
@@ -209,7 +209,7 @@ These hold for every script that `script` or `script_allowing_stale_fix` returns
 
 **The fix**
 - It's read as its latitude and then its longitude, each with its units and its own hemisphere, and then the hour and minute when it was taken. A position that you type as text is only text, and gets no hemisphere words.
-- If it's older than the limit, or a day old or more, a warning gives its age, rounded up to the minute. No other fix says its age, so under a long limit one that's nearly a day old can sound new.
+- If it's older than the limit, or 12 hours old or more, a warning gives its age, rounded up to the minute. No other fix says its age.
 - If it's dated more than a minute ahead, or further ahead than the limit, it ends with the warning that its age is unknown. No other fix has that warning.
 
 These are proved of the functions themselves:

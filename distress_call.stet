@@ -30,7 +30,7 @@ pub type Line = scripts.Line
 pub type Part = scripts.Part
 
 // Returns the script for a call, or fails if its fix is more than `max_fix_age` away from `now`.
-// A call with no fix is never refused. A fix that's accepted still gets a warning if it's a day
+// A call with no fix is never refused. A fix that's accepted still gets a warning if it's 12 hours
 // old, or is dated more than a minute ahead.
 pub fn script(call: Call, now: Moment, max_fix_age: AgeLimit) -> Script fails Refusal uses nothing {
   claim fails == (call.fix is some(fix) and not fixes.is_fresh(fix, now, max_fix_age))

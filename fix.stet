@@ -78,7 +78,7 @@ fn spoken_warning(fix: Fix, now: Moment, max_age: AgeLimit) -> List<Word> {
   }
 
   // No date is spoken, so under a long limit yesterday's fix would otherwise pass for today's.
-  if age > max_age or age >= 24h { spoken_age(age) } else { [] }
+  if age > max_age or age >= 12h { spoken_age(age) } else { [] }
 }
 
 // The age is rounded up, so that a fix never sounds fresher than it is.
@@ -147,7 +147,7 @@ spec fn has_unknown_age(fix: Fix, now: Moment, max_age: Duration) -> Bool {
 }
 
 spec fn is_old(fix: Fix, now: Moment, max_age: Duration) -> Bool {
-  now - fix.taken_at > max_age or now - fix.taken_at >= 24h
+  now - fix.taken_at > max_age or now - fix.taken_at >= 12h
 }
 
 spec fn warning_words(fix: Fix, now: Moment, max_age: Duration) -> [Word] {

@@ -253,8 +253,9 @@ test "a fix that's further ahead than a limit of under a minute keeps its warnin
   expect warning_at(-30s, 20s) == unknown_age
 }
 
-test "a fix that's a day old says so, whatever the limit" {
-  expect warning_at(24h - 1s, 48h) == ""
+test "an old fix says so, whatever the limit" {
+  expect warning_at(12h - 1us, 48h) == ""
+  expect warning_at(24h - 1s, 48h) == ", warning, this fix is two four hours zero minutes old"
   expect line_in(script(Call { fix: fix_at(noon) }, noon + 24h, 48h), :position)
     .ends_with("UTC, warning, this fix is two four hours zero minutes old")
 }
