@@ -1,0 +1,35 @@
+// How positions and numbers that were typed as text are read.
+import distress_call { Call, script }
+
+fn lines_of(call: Call) -> List<Text> {
+  script(call, Moment.epoch(), 0s).lines.map(line => line.text())
+}
+
+fn read_out(text: Str) -> Text {
+  lines_of(Call { other_information: text })[9].trim_prefix("Other information: ")
+}
+
+test "a typed coordinate has its units and its hemisphere" {
+  expect read_out("50°12.5'N") == "five zero degrees one two decimal five minutes north"
+  expect read_out("50° 12’ 30” S, 1°30'15''E")
+    == "five zero degrees one two minutes three zero seconds south, "
+      + "one degrees three zero minutes one five seconds east"
+  expect read_out("50°12'.5N") == "five zero degrees one two minutes decimal five north"
+  expect read_out("50.2°N 1.5°W")
+    == "five zero decimal two degrees north one decimal five degrees west"
+  expect read_out("50°12,5N") == "five zero degrees one two comma five north"
+}
+
+test "other text isn't taken for a coordinate" {
+  expect read_out("bearing 270°, water 8°C")
+    == "bearing two seven zero degrees, water eight degrees C"
+  expect read_out("32' sloop, 090° NE of Wight")
+    == "three two ' sloop, zero nine zero degrees NE of Wight"
+  expect read_out("50 12N") == "five zero, one two N"
+}
+
+test "a coordinate in a name is read, but spelled as it was typed" {
+  expect lines_of(Call { name: "45°N", spell_name: true })[1]
+    == "This is four five degrees north, four five degrees north, four five degrees north, "
+      + "I spell: four five ° November"
+}
