@@ -5,7 +5,7 @@ part proofs/phrase_rules
 
 import unicode
 import ./numerals { plain_form, written_out }
-import ./speech { Word }
+import ./speech { Word, digits_spoken }
 
 // However long the text is, and whatever its script, its letters are all said, in order.
 pub proof fn no_letter_is_lost(text: Str) {
@@ -23,6 +23,25 @@ pub proof fn no_digit_is_lost(text: Str) {
   claim digits_written(text) == digits_among(text.chars.remaining().flat_map(c => plain_form(c)))
 
   writing_out_keeps_letters_and_digits(text.chars.remaining())
+}
+
+// Wherever a degree sign is followed by only the parts of an angle and then a hemisphere's letter,
+// rescuers hear every digit up to there, in order, and then that hemisphere.
+pub proof fn coordinate_keeps_its_hemisphere(chars: [Char], sign: Int, letter: Int) {
+  require 0 <= sign < letter < chars.size
+  require is_degree_sign_at(chars, sign), is_hemisphere_at(chars, letter)
+  require every at in sign + 1..letter { is_angle_part_at(chars, at) }
+
+  spec said = reading_up_to(chars, letter + 1)
+
+  claim said.is_prefix_of(reading(chars))
+  claim digits_spoken(said) == digits_among(chars[..letter])
+  claim said.last() is some(:plain(hemisphere)) and match chars[letter] {
+    'N' => hemisphere == "north"
+    'S' => hemisphere == "south"
+    'E' => hemisphere == "east"
+    else => hemisphere == "west"
+  }
 }
 
 // Typed text has a word for each letter, and any longer word is the name of a mark.
@@ -131,6 +150,39 @@ pub spec fn mark_reading(chars: [Char], at: Int) -> Word? {
   }
 
   none
+}
+
+pub spec fn is_degree_sign_at(chars: [Char], at: Int) -> Bool {
+  chars.get(at) is some('°')
+    and (is_digit_at(chars, at - 1)
+      or chars.get(at - 1) is some(' ') and is_digit_at(chars, at - 2))
+}
+
+// A number, with any mark that's named in it, or a space, a unit's mark or a point before a digit.
+pub spec fn is_angle_part_at(chars: [Char], at: Int) -> Bool {
+  is_digit_at(chars, at)
+    or mark_reading(chars, at) is not none
+    or chars.get(at) is some(' ' | '"' | '”' | '\u{2033}')
+    or is_minute_mark_at(chars, at)
+    or is_any_fraction_at(chars, at)
+}
+
+// An accent that's typed after the letter makes it another letter.
+pub spec fn is_hemisphere_at(chars: [Char], at: Int) -> Bool {
+  chars.get(at) is some('N' | 'S' | 'E' | 'W')
+    and not (chars.get(at + 1) is some(next) and (is_letter(next) or is_accent(next)))
+}
+
+spec fn is_accent(c: Char) -> Bool {
+  unicode.category(c) is :nonspacing_mark | :spacing_mark | :enclosing_mark
+}
+
+spec fn is_minute_mark_at(chars: [Char], at: Int) -> Bool {
+  chars.get(at) is some('\'' | '’' | '′')
+}
+
+spec fn is_any_fraction_at(chars: [Char], at: Int) -> Bool {
+  is_fraction_at(chars, at) or chars.get(at) is some('·') and is_digit_at(chars, at + 1)
 }
 
 spec fn is_negative_at(chars: [Char], at: Int) -> Bool {

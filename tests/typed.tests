@@ -33,3 +33,72 @@ test "a coordinate in a name is read, but spelled as it was typed" {
     == "This is four five degrees north, four five degrees north, four five degrees north, "
       + "I spell: four five ° November"
 }
+
+type Digit = Int where 0 <= it <= 9
+
+// What may come between a coordinate's degree sign and its hemisphere.
+type Piece = digit(Digit) | fraction(Point, Digit) | unit(Unit)
+
+table Point  | typed: Str {
+  plain      | "."
+  raised     | "·"
+  full_width | "．"
+}
+
+table Unit     | typed: Str | said: Str {
+  straight     | "'"        | "minutes"
+  curly        | "’"        | "minutes"
+  prime        | "′"        | "minutes"
+  two_straight | "\""       | "seconds"
+  two_curly    | "”"        | "seconds"
+  two_primes   | "\u{2033}" | "seconds"
+  pair         | "''"       | "seconds"
+  mixed_pair   | "’′"       | "seconds"
+}
+
+table Hemisphere | typed: Str {
+  north          | "N"
+  south          | "S"
+  east           | "E"
+  west           | "W"
+}
+
+data Coordinate { degrees: Digit, is_spaced: Bool, pieces: List<Piece>, hemisphere: Hemisphere }
+
+const digit_names: [Str; 10] = [
+  "zero", "one", "two", "three", "four", "five", "six", "seven", "eight", "nine",
+]
+
+test "any run of coordinates is read with every digit, unit and hemisphere, in order" (
+  coordinates: List<Coordinate>,
+) {
+  var typed = "at ", said = "at"
+  for coordinate in coordinates {
+    space = if coordinate.is_spaced { " " } else { "" }
+    typed.add("{coordinate.degrees}{space}°{space}")
+    said.add(" {digit_names[coordinate.degrees]} degrees")
+    for at, piece in coordinate.pieces {
+      match piece {
+        :digit(digit) => {
+          typed.add("{digit}")
+          said.add(" {digit_names[digit]}")
+        }
+        :fraction(point, digit) => {
+          typed.add("{point.typed}{digit}")
+          said.add(" decimal {digit_names[digit]}")
+        }
+        :unit(unit) => {
+          // Two units that touched could make a pair of minute marks.
+          if coordinate.pieces.get(at - 1) is some(:unit(_)) { typed.add(" ") }
+          typed.add("{space}{unit.typed}{space}")
+          said.add(" {unit.said}")
+        }
+      }
+    }
+
+    typed.add("{space}{coordinate.hemisphere.typed}{space}")
+    said.add(" {coordinate.hemisphere.name}")
+  }
+
+  expect read_out(typed) == said
+}
