@@ -10,11 +10,11 @@
    - PAN-PAN: opening, station, name, call sign, MMSI, position, nature of urgency, help wanted, persons aboard, other information, OVER.
    - MAYDAY RELAY: opening, station, my name, my call sign, my MMSI, and then a MAYDAY's heading and all that follows it, about the other vessel.
 3. A part that I left out gets a spoken note, or for the station, "All stations, all stations, all stations". It's never skipped in silence, and a part that I gave is never taken for a missing one.
-4. A position is never spoken without its hemisphere words, or with the wrong ones.
+4. A position, whether it's a fix or a typed coordinate, is never spoken without its hemisphere words, or with the wrong ones.
 5. A fix that's older than my limit is refused in every kind of call, unless I use the marked option, which I can ban.
 6. A stale fix that's let through says its age, and never sounds fresher than it is.
 7. Nothing but the time of its fix gets a call refused.
-8. No word that I typed is lost or cut short.
+8. No word that I typed is lost or cut short. Saying a coordinate's N as "north" counts as keeping it, and so for S, E and W.
 9. A position is always on the earth.
 10. A fix that's dated more than a minute ahead is never spoken without "warning, the age of this fix is unknown", whatever my limit, with or without the option.
 11. The script never adds a "minus" unless I typed the true minus sign, − (U+2212).
@@ -24,6 +24,7 @@
 15. The usual crew never sounds like a head count. It's only ever spoken after "not given, usually", digit by digit.
 16. A count of the persons aboard that I gave, even 0, is never replaced or changed by the usual crew.
 17. A fix that's 12 hours old or more is never spoken without its age, whatever my limit, with or without the option.
+18. A typed coordinate that's read is never spoken without its own hemisphere word, and keeps every digit, in order.
 
 ## Other rules that a user would notice
 - Text with no letter or number in it, such as "?", an accent on its own or a symbol such as 🔥, counts as missing. A character that Unicode doesn't define counts as a letter.
@@ -34,6 +35,8 @@
 - Five marks are named when they're between two digits: "decimal", "comma", "colon", "slash" and "dash". That includes their full-width forms, and the Arabic point and thousands mark. Any other mark is kept as it was written.
 - A number can start with "dash", "minus" or "decimal" at the start of the text, or after a space, a dash, an opening bracket or curly quote, a math symbol, or one of `, ; : /`. There the true minus sign is "minus", and any other dash is "dash". Elsewhere the mark is kept as it was written, as in F-16 and No.5.
 - Two numbers with only a space between them get a pause, so "2 15" is "two, one five", and "2 .5" is "two, decimal five".
+- A coordinate's numbers may have any mark that's named in a number, as in 50°12,5N or 50°12½'N. Any other mark before the letter means that it's no coordinate, as in 50°-12'N or "20°. N wind". So does an accent on the letter.
+- In a coordinate, minute marks of any form are paired from the left, so three of them are "seconds minutes".
 - In spelling, an accented or full-width letter is spelled as its plain letter, and one such as ﬁ, Ĳ or Ⅱ as each of its letters. Common marks are named, and a character with no code word, such as Æ, Ø, Ł, ß or ™, is kept as it was written.
 - Latitude has two digits of degrees and longitude has three, and minutes always have two digits and three decimals. In decimal degrees, 0 is north or east.
 - The name is said three times, and then spelled once if that's asked for. The call sign is always spelled. The call ends with OVER.

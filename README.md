@@ -139,6 +139,20 @@ Persons aboard: not given, usually four
 
 If they're given, even as 0, the usual crew isn't spoken. Nor is it ever spoken in a relay, where the persons aboard are the other vessel's and your crew says nothing about them.
 
+## Positions that are typed as text
+In a relay, text may be all that you have. In any text that's read, rather than spelled, a degree sign after a digit is "degrees", with or without a space. It's a *coordinate* if it's followed by only numbers, spaces and the marks below, and then by a capital N, S, E or W with no letter after it.
+
+| In a coordinate | Is read as |
+|-|-|
+| `'`, `’` or `′` | "minutes" |
+| `"`, `”`, `″` or two minute marks together | "seconds" |
+| A point before a digit, raised or not | "decimal" |
+| `N`, `S`, `E` or `W` | "north", "south", "east" or "west" |
+
+So `50°12.5'N` is "five zero degrees one two decimal five minutes north".
+
+Nothing else is taken for a position, since that would be a guess. `50 12N`, `N 50°12'` and `50.2, -1.5` get no hemisphere word, and nor does `50º12'N`, whose º isn't the degree sign, ° (U+00B0).
+
 ## Using the package
 demo/main.stet is a whole program to start from. The parts come in the ITU's order. A number that was typed as a word, such as "twelve", stays as it is.
 
@@ -201,14 +215,15 @@ These hold for every script that `script` or `script_allowing_stale_fix` returns
 - An MMSI of nine digits, ignoring spaces and dashes, is read in three groups of three. Any other is spelled, and has its warning.
 
 **Typed text**
-- The names, the station, the nature, the help wanted and the other information keep every letter that was typed, in order, at any length and in any alphabet.
-- Their spaces and marks are read as NOTES.md says. A mark that it doesn't name, such as the raised point in 1·5, is printed and gets no word.
+- The names, the station, the nature, the help wanted and the other information keep every letter that was typed, in order, at any length and in any alphabet. A hemisphere's word counts as its letter.
+- A coordinate in them is read with every digit, in order, and then its own hemisphere's word.
+- Their spaces and marks are read as this page and NOTES.md say. A mark that neither names, such as the raised point in 1·5, is printed and gets no word.
 - The script only adds "minus" to a part in which you typed the true minus sign.
 - In spelling, each letter from A to Z gets a code word that starts with it, and the marks `- / . , & ' ’` are named. Accents and invisible characters may be dropped, and any other letter or mark is kept, in order.
 - A call sign that was given never comes out silent.
 
 **The fix**
-- It's read as its latitude and then its longitude, each with its units and its own hemisphere, and then the hour and minute when it was taken. A position that you type as text is only text, and gets no hemisphere words.
+- It's read as its latitude and then its longitude, each with its units and its own hemisphere, and then the hour and minute when it was taken.
 - If it's older than the limit, or 12 hours old or more, a warning gives its age, rounded up to the minute. No other fix says its age.
 - If it's dated more than a minute ahead, or further ahead than the limit, it ends with the warning that its age is unknown. No other fix has that warning.
 

@@ -1,10 +1,13 @@
 // Turns text that a person typed into words that can be read aloud.
 
+part coordinate
+
 import unicode
 import ./numerals
 import ./phrase_rules {
-  chars_of, digits_among, digits_written, ends_in_gap, is_blank, mark_reading, reading,
-  reading_up_to, says_something, tidied,
+  chars_of, coordinate_reading, digits_among, digits_written, ends_in_gap, ends_pair_at,
+  is_angle_part_at, is_blank, is_degree_sign_at, is_hemisphere_at, is_in_coordinate,
+  leads_to_hemisphere, mark_reading, name_at, reading, reading_up_to, says_something, tidied,
 }
 import ./speech {
   Digit, Word, digits_spoken, has_no_numeral, is_speakable, says_distress, says_minus,
@@ -46,30 +49,47 @@ pub fn Phrase.of(text: Str) -> Phrase? {
   Phrase { chars }
 }
 
-// Reads the phrase as it's written, except that its numbers are read digit by digit.
+// Reads the phrase as it's written, except that its numbers are read digit by digit, and its
+// coordinates with their units and hemispheres.
 pub fn Phrase.spoken(self) -> List<Word> {
   claim result == reading(@chars)
   claim digits_spoken(result) == digits_among(@chars)
   claim is_speakable(result) and not says_distress(result)
   claim if says_minus(result) { @chars.has('−') }
 
-  var words = List<Word>()
+  var words = List<Word>(), in_coordinate = false, ends_pair = false
   for at, c in @chars {
     invariant digits_spoken(words) == digits_among(@chars[..at]) and is_speakable(words)
     invariant words == reading_up_to(@chars, at)
+    invariant in_coordinate == is_in_coordinate(@chars, at)
+    invariant ends_pair == ends_pair_at(@chars, at)
     invariant not says_distress(words)
     invariant if says_minus(words) { @chars.has('−') }
 
     if digit_value(c) is some(digit) {
       words.push(:digit(digit))
-    } else if @name_in_number(at) is some(word) {
-      words.push(word)
+    } else if @name(at, in_coordinate) is some(word) {
+      if not ends_pair { words.push(word) }
     } else if c != ' ' {
       words.push(if @starts_word(at) { :plain("{c}") } else { :attached("{c}") })
     }
+
+    // Two minute marks have one word between them, which is said for the first.
+    ends_pair = in_coordinate and not ends_pair and @has_two_minute_marks_at(at)
+    in_coordinate = if in_coordinate { @has_angle_part_at(at) } else { @opens_coordinate(at) }
   }
 
   words
+}
+
+// Returns what to say in place of a mark, or of a hemisphere's letter.
+fn Phrase.name(self, at: Size, in_coordinate: Bool) -> Word? {
+  require at < @chars.size
+  claim if in_coordinate == is_in_coordinate(@chars, at) { result == name_at(@chars, at) }
+
+  if @has_degree_sign_at(at) { return :plain("degrees") }
+  if in_coordinate and @name_in_coordinate(at) is some(word) { return word }
+  @name_in_number(at)
 }
 
 // Returns what to say for a character whose meaning depends on the digit after it. A reader who
@@ -116,7 +136,7 @@ fn Phrase.starts_word(self, at: Size) -> Bool {
   require at < @chars.size
 
   if at == 0 or @chars[at - 1] == ' ' { return true }
-  @has_digit_at(at - 1) and not is_closing_mark(@chars[at])
+  (@has_digit_at(at - 1) or @has_degree_sign_at(at - 1)) and not is_closing_mark(@chars[at])
 }
 
 // Keyboards that type another script's digits type its marks too.

@@ -42,14 +42,29 @@ pub proof fn coordinate_keeps_its_hemisphere(chars: [Char], sign: Int, letter: I
     'E' => hemisphere == "east"
     else => hemisphere == "west"
   }
+
+  angle_follows_its_sign(chars, sign, letter)
+  reading_only_grows(chars, letter + 1, chars.size)
+  reading_keeps_digits(chars, letter + 1)
+  prove is_in_coordinate(chars, letter)
+  prove not ends_pair_at(chars, letter)
+  prove reading_at(chars, letter).size == 1
+    and reading_at(chars, letter).last() == coordinate_reading(chars, letter)
 }
 
-// Typed text has a word for each letter, and any longer word is the name of a mark.
+// Typed text has a word for each letter, and a hemisphere's word counts as its letter. Any other
+// longer word is the name of a mark.
 spec fn letters_spoken(words: [Word]) -> [Char] { words.flat_map(word => letter_in(word)) }
 
 spec fn letter_in(word: Word) -> [Char] {
   :plain(text) | :attached(text) = word else return []
-  if text.chars.remaining() is [c] and is_letter(c) { [c] } else { [] }
+  match text {
+    "north" => ['N']
+    "south" => ['S']
+    "east" => ['E']
+    "west" => ['W']
+    else => if text.chars.remaining() is [c] and is_letter(c) { [c] } else { [] }
+  }
 }
 
 spec fn is_letter(c: Char) -> Bool { says_something(c) and unicode.digit_value(c) is none }
@@ -117,13 +132,70 @@ pub spec fn reading_up_to(chars: [Char], end: Int) -> [Word] {
 spec fn reading_at(chars: [Char], at: Int) -> [Word] {
   c = chars.get(at) else return []
   if unicode.digit_value(c) is some(digit) { return [Word.digit(digit)] }
-  if mark_reading(chars, at) is some(word) { return [word] }
+  if ends_pair_at(chars, at) { return [] }
+  if name_at(chars, at) is some(word) { return [word] }
   if c == ' ' { return [] }
 
+  follows_number = is_digit_at(chars, at - 1) or is_degree_sign_at(chars, at - 1)
   is_joined = at > 0
     and chars[at - 1] != ' '
-    and (not is_digit_at(chars, at - 1) or c is ',' | '.' | ';' | ':' | '!' | '?' | ')')
+    and (not follows_number or c is ',' | '.' | ';' | ':' | '!' | '?' | ')')
   [if is_joined { Word.attached("{c}") } else { :plain("{c}") }]
+}
+
+// What's said in place of a mark, or of a hemisphere's letter.
+pub spec fn name_at(chars: [Char], at: Int) -> Word? {
+  if is_degree_sign_at(chars, at) { return :plain("degrees") }
+  if is_in_coordinate(chars, at) and coordinate_reading(chars, at) is some(word) { return word }
+  mark_reading(chars, at)
+}
+
+pub spec fn coordinate_reading(chars: [Char], at: Int) -> Word? {
+  if is_any_fraction_at(chars, at) { return :plain("decimal") }
+  if is_minute_mark_at(chars, at) {
+    return :plain(if is_minute_mark_at(chars, at + 1) { "seconds" } else { "minutes" })
+  }
+
+  match chars.get(at) {
+    some('"' | '”' | '\u{2033}') => :plain("seconds")
+    some('N') => :plain("north")
+    some('S') => :plain("south")
+    some('E') => :plain("east")
+    some('W') => :plain("west")
+    else => none
+  }
+}
+
+// Whether this is the second of two minute marks, which were read together as "seconds".
+pub spec fn ends_pair_at(chars: [Char], at: Int) -> Bool {
+  decreases at
+
+  is_minute_mark_at(chars, at - 1)
+    and is_minute_mark_at(chars, at)
+    and is_in_coordinate(chars, at - 1)
+    and not ends_pair_at(chars, at - 1)
+}
+
+// Whether this is after a coordinate's degree sign, and no further on than its hemisphere.
+pub spec fn is_in_coordinate(chars: [Char], at: Int) -> Bool {
+  follows_degree_sign(chars, at) and leads_to_hemisphere(chars, at)
+}
+
+spec fn follows_degree_sign(chars: [Char], at: Int) -> Bool {
+  decreases at
+
+  is_degree_sign_at(chars, at - 1)
+    or is_angle_part_at(chars, at - 1) and follows_degree_sign(chars, at - 1)
+}
+
+pub spec fn leads_to_hemisphere(chars: [Char], at: Int) -> Bool {
+  decreases chars.size - at
+
+  if is_angle_part_at(chars, at) {
+    leads_to_hemisphere(chars, at + 1)
+  } else {
+    is_hemisphere_at(chars, at)
+  }
 }
 
 // What's said for a mark that's part of a number, or for the space between two numbers.
@@ -152,6 +224,7 @@ pub spec fn mark_reading(chars: [Char], at: Int) -> Word? {
   none
 }
 
+// A degree sign only counts as one after a digit.
 pub spec fn is_degree_sign_at(chars: [Char], at: Int) -> Bool {
   chars.get(at) is some('°')
     and (is_digit_at(chars, at - 1)

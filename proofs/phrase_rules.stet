@@ -1,4 +1,4 @@
-// Lemmas for the proof that no typed letter or digit is lost.
+// Lemmas for the proofs about typed text, such as that no letter or digit is lost.
 
 part of phrase_rules
 
@@ -41,4 +41,45 @@ proof fn letter_is_read(chars: [Char], at: Int) {
   prove "{c}".chars.remaining() == [c]
   prove if mark_reading(chars, at) is not none { not is_letter(c) }
   prove if mark_reading(chars, at) is some(word) { letter_in(word).is_empty() }
+  prove if ends_pair_at(chars, at) { not is_letter(c) }
+  prove if is_degree_sign_at(chars, at) { not is_letter(c) }
+  prove letter_in(:plain("degrees")).is_empty()
+  prove if coordinate_reading(chars, at) is some(word) {
+    letter_in(word) == if is_letter(c) { [c] } else { [] }
+  }
+
+  prove if name_at(chars, at) is some(word) {
+    letter_in(word) == if is_letter(c) { [c] } else { [] }
+  }
+}
+
+proof fn reading_keeps_digits(chars: [Char], end: Int) {
+  require 0 <= end <= chars.size
+  decreases end
+
+  claim digits_spoken(reading_up_to(chars, end)) == digits_among(chars[..end])
+
+  if end > 0 {
+    reading_keeps_digits(chars, end - 1)
+    prove digits_spoken(reading_at(chars, end - 1)) == digits_among([chars[end - 1]])
+  }
+}
+
+proof fn reading_only_grows(chars: [Char], end: Int, later: Int) {
+  require 0 <= end <= later <= chars.size
+  decreases later
+
+  claim reading_up_to(chars, end).is_prefix_of(reading_up_to(chars, later))
+
+  if end < later { reading_only_grows(chars, end, later - 1) }
+}
+
+proof fn angle_follows_its_sign(chars: [Char], sign: Int, end: Int) {
+  require sign < end, is_degree_sign_at(chars, sign)
+  require every at in sign + 1..end { is_angle_part_at(chars, at) }
+  decreases end - sign
+
+  claim follows_degree_sign(chars, end)
+
+  if end > sign + 1 { angle_follows_its_sign(chars, sign, end - 1) }
 }
