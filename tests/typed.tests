@@ -1,5 +1,5 @@
 // How positions and numbers that were typed as text are read.
-import distress_call { Call, script }
+import distress_call { Call, Vessel, script }
 
 fn lines_of(call: Call) -> List<Text> {
   script(call, Moment.epoch(), 0s).lines.map(line => line.text())
@@ -32,6 +32,45 @@ test "a coordinate in a name is read, but spelled as it was typed" {
   expect lines_of(Call { name: "45°N", spell_name: true })[1]
     == "This is four five degrees north, four five degrees north, four five degrees north, "
       + "I spell: four five ° November"
+}
+
+test "two numbers with only spaces and marks between them get a pause" {
+  expect read_out("2 - 3 in the water") == "two, - three in the water"
+  expect read_out("2- 3") == "two, - three"
+  expect read_out("2+3") == "two, + three"
+  expect read_out("2 (.5)") == "two, ( decimal five)"
+  expect read_out("2 -3") == "two, dash three"
+}
+
+test "they get none if a mark between them has a word, or is a pause already" {
+  expect read_out("2-3") == "two dash three"
+  expect read_out("2, 3") == "two, three"
+}
+
+test "a relay whose position and count are only text" {
+  call = Call {
+    kind: :relay(station: "", vessel: Vessel { name: "Ada" }),
+    name: "Tern",
+    usual_crew: 4,
+    nature: "sinking",
+    other_information: "last seen 50°12.5'N 001°30'W, 2 - 3 aboard",
+  }
+
+  expect lines_of(call) == [
+    "MAYDAY RELAY, MAYDAY RELAY, MAYDAY RELAY",
+    "All stations, all stations, all stations",
+    "This is Tern, Tern, Tern",
+    "Call sign not given",
+    "MMSI not given",
+    "MAYDAY Ada, call sign not given, MMSI not given",
+    "Position not given",
+    "Nature of distress: sinking",
+    "Help wanted: not given",
+    "Persons aboard: not given",
+    "Other information: last seen five zero degrees one two decimal five minutes north "
+      + "zero zero one degrees three zero minutes west, two, - three aboard",
+    "OVER",
+  ]
 }
 
 type Digit = Int where 0 <= it <= 9
