@@ -52,6 +52,46 @@ pub proof fn coordinate_keeps_its_hemisphere(chars: [Char], sign: Int, letter: I
     and reading_at(chars, letter).last() == coordinate_reading(chars, letter)
 }
 
+// A listener who hears nothing for a bare mark still puts each digit in the number that it was
+// typed in. So two numbers never run together, and one is never split in two.
+pub proof fn numbers_stay_apart(text: Str) {
+  spec chars = tidied(chars_of(text))
+
+  claim places_heard(reading(chars)) == places_typed(chars)
+}
+
+// For each digit, how many digits of its number come before it. For "12 + 3" that's 0, 1 and 0.
+spec fn places_typed(chars: [Char]) -> [Int] {
+  if chars.is_empty() { return [] }
+  before = chars[..chars.size - 1]
+  places_typed(before) + if is_digit_at(chars, before.size) { [run_typed(before)] } else { [] }
+}
+
+spec fn places_heard(words: [Word]) -> [Int] {
+  last = words.last() else return []
+  before = words[..words.size - 1]
+  places_heard(before) + if last is :digit(_) { [run_heard(before)] } else { [] }
+}
+
+// How many digits the text ends with.
+spec fn run_typed(chars: [Char]) -> Int {
+  if is_digit_at(chars, chars.size - 1) { run_typed(chars[..chars.size - 1]) + 1 } else { 0 }
+}
+
+// How many digits have been heard since the last other word or pause.
+spec fn run_heard(words: [Word]) -> Int {
+  last = words.last() else return 0
+  before = run_heard(words[..words.size - 1])
+  if last is :digit(_) { before + 1 } else if is_bare_mark(last) { before } else { 0 }
+}
+
+spec fn is_bare_mark(word: Word) -> Bool {
+  word is :plain(text) | :attached(text)
+    and text.chars.remaining() is [c]
+    and not says_something(c)
+    and c is not ',' | '.' | ';' | ':' | '!' | '?'
+}
+
 // Typed text has a word for each letter, and a hemisphere's word counts as its letter. Any other
 // longer word is the name of a mark.
 spec fn letters_spoken(words: [Word]) -> [Char] { words.flat_map(word => letter_in(word)) }
