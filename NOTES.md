@@ -2,6 +2,7 @@
 
 ## Open questions about the spec
 - Should a relay be able to give the other vessel's usual crew? The ticket says to speak my usual crew whenever the persons aboard are missing. But in a relay that line is about the other vessel, so rescuers would search for my boat's number of people, against rule 12. So a relay never speaks my usual crew, and says "Persons aboard: not given". The other vessel has no usual crew of its own, since the ticket doesn't ask for one.
+- Should spelling put a pause between two numbers too? The ticket says that two typed numbers never run together, and also that spelling doesn't change. I took the first to be about text that's read. So the call sign "2+3" is still "two + three", and a reader who passes over a mark with no name would say it as 23.
 
 ## Rules that must always hold
 1. Every digit of every number is spoken, in order, as its own word. No number is read as a whole.
@@ -25,6 +26,7 @@
 16. A count of the persons aboard that I gave, even 0, is never replaced or changed by the usual crew.
 17. A fix that's 12 hours old or more is never spoken without its age, whatever my limit, with or without the option.
 18. A typed coordinate that's read is never spoken without its own hemisphere word, and keeps every digit, in order.
+19. Two typed numbers that are read never run together. There's always a word or a pause between them.
 
 ## Other rules that a user would notice
 - Text with no letter or number in it, such as "?", an accent on its own or a symbol such as 🔥, counts as missing. A character that Unicode doesn't define counts as a letter.
@@ -34,7 +36,7 @@
 - A number that isn't written in digits stays as it was typed, such as "twelve", "XII", "十二" or the Ethiopic ፲፪.
 - Five marks are named when they're between two digits: "decimal", "comma", "colon", "slash" and "dash". That includes their full-width forms, and the Arabic point and thousands mark. Any other mark is kept as it was written.
 - A number can start with "dash", "minus" or "decimal" at the start of the text, or after a space, a dash, an opening bracket or curly quote, a math symbol, or one of `, ; : /`. There the true minus sign is "minus", and any other dash is "dash". Elsewhere the mark is kept as it was written, as in F-16 and No.5.
-- Two numbers with only a space between them get a pause, so "2 15" is "two, one five", and "2 .5" is "two, decimal five".
+- Two numbers with only spaces and marks between them get a pause straight after the first, so "2 15" is "two, one five" and "2 - 3" is "two, - three". There's none if one of those marks gets a word, or is one of `, . ; : ! ?` in its plain form. A leading "decimal", "dash" or "minus" belongs to the second number, so "2 .5" is "two, decimal five".
 - A coordinate's numbers may have any mark that's named in a number, as in 50°12,5N or 50°12½'N. Any other mark before the letter means that it's no coordinate, as in 50°-12'N or "20°. N wind". So does an accent on the letter.
 - In a coordinate, minute marks of any form are paired from the left, so three of them are "seconds minutes".
 - In spelling, an accented or full-width letter is spelled as its plain letter, and one such as ﬁ, Ĳ or Ⅱ as each of its letters. Common marks are named, and a character with no code word, such as Æ, Ø, Ł, ß or ™, is kept as it was written.

@@ -6,8 +6,9 @@ import unicode
 import ./numerals
 import ./phrase_rules {
   chars_of, coordinate_reading, digits_among, digits_written, ends_in_gap, ends_pair_at,
-  is_angle_part_at, is_blank, is_degree_sign_at, is_hemisphere_at, is_in_coordinate,
-  leads_to_hemisphere, mark_reading, name_at, reading, reading_up_to, says_something, tidied,
+  is_angle_part_at, is_blank, is_degree_sign_at, is_hemisphere_at, is_in_coordinate, is_unheard_at,
+  leads_to_hemisphere, leads_to_number, pauses_after, mark_reading, name_at, reading, reading_up_to,
+  says_something, tidied,
 }
 import ./speech {
   Digit, Word, digits_spoken, has_no_numeral, is_speakable, says_distress, says_minus,
@@ -68,6 +69,7 @@ pub fn Phrase.spoken(self) -> List<Word> {
 
     if digit_value(c) is some(digit) {
       words.push(:digit(digit))
+      if @needs_pause_after(at, in_coordinate) { words.push(:attached(",")) }
     } else if @name(at, in_coordinate) is some(word) {
       if not ends_pair { words.push(word) }
     } else if c != ' ' {
@@ -82,10 +84,35 @@ pub fn Phrase.spoken(self) -> List<Word> {
   words
 }
 
+// Whether another number follows this digit, with only spaces and marks that get no word between
+// them. A reader would pass over those, and "2 - 3" would sound like 23.
+fn Phrase.needs_pause_after(self, at: Size, in_coordinate: Bool) -> Bool {
+  require @has_digit_at(at)
+  proved require in_coordinate == is_in_coordinate(@chars, at)
+  claim result == pauses_after(@chars, at)
+
+  for next in at + 1..@chars.size {
+    invariant in_coordinate == is_in_coordinate(@chars, next)
+    invariant leads_to_number(@chars, at + 1) == leads_to_number(@chars, next)
+    invariant next == at + 1 or is_unheard_at(@chars, at + 1)
+
+    if @has_digit_at(next) { return next > at + 1 }
+    if @name(next, in_coordinate) is some(word) { return next > at + 1 and starts_number(word) }
+    if is_readable(@chars[next]) or is_pause(@chars[next]) { return false }
+  }
+
+  false
+}
+
+fn starts_number(word: Word) -> Bool {
+  word is :plain("decimal") | :plain("dash") | :plain("minus")
+}
+
 // Returns what to say in place of a mark, or of a hemisphere's letter.
 fn Phrase.name(self, at: Size, in_coordinate: Bool) -> Word? {
   require at < @chars.size
-  claim if in_coordinate == is_in_coordinate(@chars, at) { result == name_at(@chars, at) }
+  proved require in_coordinate == is_in_coordinate(@chars, at)
+  claim result == name_at(@chars, at)
 
   if @has_degree_sign_at(at) { return :plain("degrees") }
   if in_coordinate and @name_in_coordinate(at) is some(word) { return word }
@@ -99,13 +126,8 @@ fn Phrase.name_in_number(self, at: Size) -> Word? {
   claim result == mark_reading(@chars, at)
 
   c = plain_mark(@chars[at])
-  leads_to_number = match c {
-    ' ' => @has_unsigned_number_at(at + 1) or @has_negative_number_at(at + 1)
-    '-' => @has_unsigned_number_at(at + 1)
-    else => @has_digit_at(at + 1)
-  }
-
-  if not leads_to_number { return none }
+  precedes_number = if c == '-' { @has_unsigned_number_at(at + 1) } else { @has_digit_at(at + 1) }
+  if not precedes_number { return none }
 
   place: Place = if @has_digit_at(at - 1) {
     :after_digit
@@ -128,7 +150,6 @@ table name_before_digit(c: Char, place: Place) -> Word? {
   ':' | :after_digit              => :plain("colon")
   '/' | :after_digit              => :plain("slash")
   '-' | :after_digit or :at_start => :plain("dash")
-  ' ' | :after_digit              => :attached(",")
   _   | _                         => none
 }
 
@@ -157,7 +178,9 @@ fn can_lead_number(c: Char) -> Bool {
     or unicode.category(c) is :open_punctuation | :initial_punctuation | :math_symbol
 }
 
-fn is_closing_mark(c: Char) -> Bool { c is ',' | '.' | ';' | ':' | '!' | '?' | ')' }
+fn is_closing_mark(c: Char) -> Bool { is_pause(c) or c == ')' }
+
+fn is_pause(c: Char) -> Bool { c is ',' | '.' | ';' | ':' | '!' | '?' }
 
 fn Phrase.has_digit_at(self, at: Int) -> Bool {
   @chars.get(at) is some(c) and digit_value(c) is not none
@@ -169,10 +192,6 @@ fn Phrase.has_mark_at(self, at: Int, mark: Char) -> Bool {
 
 fn Phrase.has_unsigned_number_at(self, at: Int) -> Bool {
   @has_digit_at(at) or (@has_mark_at(at, '.') and @has_digit_at(at + 1))
-}
-
-fn Phrase.has_negative_number_at(self, at: Int) -> Bool {
-  @has_mark_at(at, '-') and @has_unsigned_number_at(at + 1)
 }
 
 type Kind = digit(Digit) | letter | mark | gap | invisible

@@ -43,6 +43,24 @@ test "a number that starts with a mark doesn't run on from the one before it" {
   expect spoken("1-.5") == "one dash decimal five"
 }
 
+test "the pause comes straight after the first number, whatever marks follow it" {
+  expect spoken("(2) (3)") == "( two,) ( three)"
+  expect spoken("5'10") == "five, ' one zero"
+  expect spoken("2--3") == "two, - dash three"
+  expect spoken("2/.5") == "two, / decimal five"
+  expect spoken("2 🔥 −3") == "two, 🔥 minus three"
+  expect spoken("2， 3") == "two, ， three"
+  expect spoken("5°2 ·5N") == "five degrees two, decimal five north"
+}
+
+test "no pause is added beside a word or another pause, or after the last number" {
+  mark = each(",", ".", ";", ":", "!", "?")
+  expect spoken("2 -{mark} 3") == "two -{mark} three"
+  expect spoken("2 x 3 -") == "two x three -"
+  expect spoken("2 ° - 3") == "two degrees - three"
+  expect spoken("5°2 ' 3N") == "five degrees two minutes three north"
+}
+
 test "a number keeps its sign and its point after a bracket, a separator or an operator" {
   lead = each("(", "[", "“", "a,", "a;", "a:", "a/", "a=", "<", "a-")
   expect spoken("{lead}-5") == "{lead} dash five"

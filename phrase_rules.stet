@@ -58,6 +58,8 @@ pub proof fn numbers_stay_apart(text: Str) {
   spec chars = tidied(chars_of(text))
 
   claim places_heard(reading(chars)) == places_typed(chars)
+
+  reading_keeps_numbers_apart(chars, chars.size)
 }
 
 // For each digit, how many digits of its number come before it. For "12 + 3" that's 0, 1 and 0.
@@ -157,7 +159,7 @@ pub spec fn digits_among(chars: [Char]) -> [Int] {
   chars.flat_map(c => if unicode.digit_value(c) is some(digit) { [digit] } else { [] })
 }
 
-// What's said for tidied text, which is at most one word for each character.
+// What's said for tidied text, which is at most one word for each character, and its pauses.
 pub spec fn reading(chars: [Char]) -> [Word] {
   opaque
 
@@ -171,7 +173,10 @@ pub spec fn reading_up_to(chars: [Char], end: Int) -> [Word] {
 
 spec fn reading_at(chars: [Char], at: Int) -> [Word] {
   c = chars.get(at) else return []
-  if unicode.digit_value(c) is some(digit) { return [Word.digit(digit)] }
+  if unicode.digit_value(c) is some(digit) {
+    return [Word.digit(digit)] + if pauses_after(chars, at) { [Word.attached(",")] } else { [] }
+  }
+
   if ends_pair_at(chars, at) { return [] }
   if name_at(chars, at) is some(word) { return [word] }
   if c == ' ' { return [] }
@@ -181,6 +186,26 @@ spec fn reading_at(chars: [Char], at: Int) -> [Word] {
     and chars[at - 1] != ' '
     and (not follows_number or c is ',' | '.' | ';' | ':' | '!' | '?' | ')')
   [if is_joined { Word.attached("{c}") } else { :plain("{c}") }]
+}
+
+// Whether only spaces and marks that aren't heard lie between this character and the next number.
+pub spec fn pauses_after(chars: [Char], at: Int) -> Bool {
+  is_unheard_at(chars, at + 1) and leads_to_number(chars, at + 1)
+}
+
+pub spec fn leads_to_number(chars: [Char], at: Int) -> Bool {
+  decreases chars.size - at
+
+  if is_unheard_at(chars, at) { return leads_to_number(chars, at + 1) }
+  is_digit_at(chars, at)
+    or name_at(chars, at) is some(:plain("decimal") | :plain("dash") | :plain("minus"))
+}
+
+pub spec fn is_unheard_at(chars: [Char], at: Int) -> Bool {
+  chars.get(at) is some(c)
+    and not says_something(c)
+    and c is not ',' | '.' | ';' | ':' | '!' | '?'
+    and name_at(chars, at) is none
 }
 
 // What's said in place of a mark, or of a hemisphere's letter.
@@ -238,14 +263,10 @@ pub spec fn leads_to_hemisphere(chars: [Char], at: Int) -> Bool {
   }
 }
 
-// What's said for a mark that's part of a number, or for the space between two numbers.
+// What's said for a mark that's part of a number.
 pub spec fn mark_reading(chars: [Char], at: Int) -> Word? {
   c = chars.get(at) else return none
   if is_digit_at(chars, at - 1) {
-    if c == ' ' and (is_unsigned_at(chars, at + 1) or is_negative_at(chars, at + 1)) {
-      return :attached(",")
-    }
-
     if is_negative_at(chars, at) { return :plain("dash") }
     if is_fraction_at(chars, at) { return :plain("decimal") }
     if is_digit_at(chars, at + 1) {

@@ -83,3 +83,56 @@ proof fn angle_follows_its_sign(chars: [Char], sign: Int, end: Int) {
 
   if end > sign + 1 { angle_follows_its_sign(chars, sign, end - 1) }
 }
+
+proof fn reading_keeps_numbers_apart(chars: [Char], end: Int) {
+  require 0 <= end <= chars.size
+  decreases end
+
+  spec run = run_heard(reading_up_to(chars, end))
+
+  claim places_heard(reading_up_to(chars, end)) == places_typed(chars[..end])
+  claim if leads_to_number(chars, end) and is_unheard_at(chars, end) { run == 0 }
+  claim if is_digit_at(chars, end) { run == run_typed(chars[..end]) }
+  claim if ends_pair_at(chars, end) { run == 0 }
+
+  if end > 0 {
+    at = end - 1
+    before = reading_up_to(chars, at)
+    reading_keeps_numbers_apart(chars, at)
+    if unicode.digit_value(chars[at]) is some(digit) {
+      prove run_heard(before + [Word.digit(digit)]) == run_heard(before) + 1
+      prove places_heard(before + [Word.digit(digit)]) == places_heard(before) + [run_heard(before)]
+      prove not is_bare_mark(:attached(","))
+      prove run == if pauses_after(chars, at) { 0 } else { run_heard(before) + 1 }
+      prove places_heard(reading_up_to(chars, end)) == places_heard(before) + [run_heard(before)]
+    } else {
+      only_unheard_marks_are_bare(chars, at)
+      prove run
+        == if is_unheard_at(chars, at) or ends_pair_at(chars, at) { run_heard(before) } else { 0 }
+      prove places_heard(reading_up_to(chars, end)) == places_heard(before)
+    }
+  }
+}
+
+proof fn only_unheard_marks_are_bare(chars: [Char], at: Int) {
+  require 0 <= at < chars.size, not is_digit_at(chars, at)
+
+  spec c = chars[at]
+  spec said = reading_at(chars, at)
+
+  claim said.size <= 1
+  claim if said.is_empty() { is_unheard_at(chars, at) or ends_pair_at(chars, at) }
+  claim if said is [word] {
+    word is not :digit(_)
+      and is_bare_mark(word) == is_unheard_at(chars, at)
+      and not ends_pair_at(chars, at)
+  }
+
+  prove "{c}".chars.remaining() == [c]
+  prove if mark_reading(chars, at) is some(word) { word is :plain(_) and not is_bare_mark(word) }
+  prove if coordinate_reading(chars, at) is some(word) {
+    word is :plain(_) and not is_bare_mark(word)
+  }
+
+  prove if name_at(chars, at) is some(word) { word is :plain(_) and not is_bare_mark(word) }
+}
