@@ -47,6 +47,17 @@ test "they get none if a mark between them has a word, or is a pause already" {
   expect read_out("2, 3") == "two, three"
 }
 
+test "a raised point, a fraction slash and a point after a straight quote get their words" {
+  expect read_out("1·5 m of water") == "one decimal five m of water"
+  expect read_out("1\u{2044}2 full") == "one slash two full"
+  expect read_out("depth \".5 m\"") == "depth \" decimal five m\""
+}
+
+test "a point that may be punctuation gets none" {
+  expect read_out("·5 aboard") == "· five aboard"
+  expect read_out("depth.5m") == "depth. five m"
+}
+
 test "a relay whose position and count are only text" {
   call = Call {
     kind: :relay(station: "", vessel: Vessel { name: "Ada" }),
