@@ -152,3 +152,42 @@ test "any run of coordinates is read with every digit, unit and hemisphere, in o
 
   expect read_out(typed) == said
 }
+
+// The marks that people type between the digits of a number.
+table InnerMark    | typed: Str | said: Str {
+  point            | "."        | "decimal"
+  raised_point     | "·"        | "decimal"
+  full_width_point | "．"       | "decimal"
+  arabic_point     | "٫"        | "decimal"
+  comma            | ","        | "comma"
+  colon            | ":"        | "colon"
+  slash            | "/"        | "slash"
+  fraction_slash   | "\u{2044}" | "slash"
+  hyphen           | "-"        | "dash"
+}
+
+table LeadingMark | typed: Str | said: Str {
+  unmarked        | ""         | ""
+  point           | "."        | " decimal"
+  hyphen          | "-"        | " dash"
+  minus           | "−"        | " minus"
+  minus_and_point | "−."       | " minus decimal"
+}
+
+test "any number has a word for each of its marks, however it's quoted or bracketed" (
+  lead: LeadingMark,
+  first: Digit,
+  rest: List<(InnerMark, Digit)>,
+) {
+  var typed = "{lead.typed}{first}", said = "{lead.said} {digit_names[first]}"
+  for (mark, digit) in rest {
+    typed.add("{mark.typed}{digit}")
+    said.add(" {mark.said} {digit_names[digit]}")
+  }
+
+  for opening in ["", "(", "[", "“", "‘", "«", "\"", "'"] {
+    for before in ["{opening}", "depth {opening}"] {
+      expect read_out("{before}{typed} m") == "{before.trim()}{said} m".trim()
+    }
+  }
+}
