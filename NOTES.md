@@ -34,8 +34,8 @@
 - The digits of every script are read in English, so ٣ is "three".
 - A character that stands for digits is read as those digits, so ⑫ is "one two", ½ is "one slash two" and m² is "m two". It's a number of its own, so 1½ is "one, one slash two".
 - A number that isn't written in digits stays as it was typed, such as "twelve", "XII", "十二" or the Ethiopic ፲፪.
-- Five marks are named when they're between two digits: "decimal", "comma", "colon", "slash" and "dash". That includes their full-width forms, and the Arabic point and thousands mark. Any other mark is kept as it was written.
-- A number can start with "dash", "minus" or "decimal" at the start of the text, or after a space, a dash, an opening bracket or curly quote, a math symbol, or one of `, ; : /`. There the true minus sign is "minus", and any other dash is "dash". Elsewhere the mark is kept as it was written, as in F-16 and No.5.
+- Five marks are named when they're between two digits: "decimal", "comma", "colon", "slash" and "dash". That includes their full-width forms, the Arabic point and thousands mark, the raised point (U+00B7) and the fraction slash (U+2044). Any other mark is kept as it was written.
+- A number can start with "dash", "minus" or "decimal" at the start of the text, or after a space, a dash, an opening bracket or curly quote, a math symbol, or one of `, ; : /`. So it can after a straight quote that's at the start of the text or after a space. There the true minus sign is "minus", and any other dash is "dash". Elsewhere the mark is kept as it was written, as in F-16 and No.5. A raised point only starts a number in a coordinate.
 - Two numbers with only spaces and marks between them get a pause straight after the first, so "2 15" is "two, one five" and "2 - 3" is "two, - three". There's none if one of those marks gets a word, or is one of `, . ; : ! ?` in its plain form. A leading "decimal", "dash" or "minus" belongs to the second number, so "2 .5" is "two, decimal five".
 - A coordinate's numbers may have any mark that's named in a number, as in 50°12,5N or 50°12½'N. Any other mark before the letter means that it's no coordinate, as in 50°-12'N or "20°. N wind". So does an accent on the letter.
 - In a coordinate, minute marks of any form are paired from the left, so three of them are "seconds minutes".

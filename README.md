@@ -160,6 +160,8 @@ Two numbers with only spaces and unspoken marks between them get a pause, so "2 
 
 A negative number that's typed with a hyphen is read with "dash", so "air -15" is "air dash one five". Only the true minus sign, − (U+2212), is read as "minus".
 
+A point straight after a letter gets no word, since "depth.5m" can't be told from "No.5". It's read as "depth. five m", so type "depth .5m" or "depth 0.5m". A raised point is "decimal" between two digits, as in "1·5", but gets no word in "·5 aboard".
+
 An MMSI that isn't nine digits, ignoring spaces and dashes, is spelled and followed by "warning, this MMSI may be wrong". It never gets a call refused.
 
 | Name | What it is |
@@ -220,7 +222,7 @@ These hold for every script that `script` or `script_allowing_stale_fix` returns
 - The names, the station, the nature, the help wanted and the other information keep every letter that was typed, in order, at any length and in any alphabet. A hemisphere's word counts as its letter.
 - A coordinate in them is read with every digit, in order, and then its own hemisphere's word.
 - Two numbers in them always have a word or a pause between them, and no number is split in two. That doesn't cover spelling, where a mark with no name gets no pause.
-- Their spaces and marks are read as this page and NOTES.md say. A mark that neither names, such as the raised point in 1·5, is printed and gets no word.
+- Their spaces and marks are read as this page and NOTES.md say. A mark that neither names, such as the + in 2+3, is printed and gets no word.
 - The script only adds "minus" to a part in which you typed the true minus sign.
 - In spelling, each letter from A to Z gets a code word that starts with it, and the marks `- / . , & ' ’` are named. Accents and invisible characters may be dropped, and any other letter or mark is kept, in order.
 - A call sign that was given never comes out silent.

@@ -131,7 +131,7 @@ fn Phrase.name_in_number(self, at: Size) -> Word? {
 
   place: Place = if @has_digit_at(at - 1) {
     :after_digit
-  } else if at == 0 or can_lead_number(@chars[at - 1]) {
+  } else if at == 0 or can_lead_number(@chars[at - 1]) or @opens_quote(at - 1) {
     :at_start
   } else {
     :after_other
@@ -146,6 +146,7 @@ type Place = after_digit | at_start | after_other
 
 table name_before_digit(c: Char, place: Place) -> Word? {
   '.' | :after_digit or :at_start => :plain("decimal")
+  '·' | :after_digit              => :plain("decimal")
   ',' | :after_digit              => :plain("comma")
   ':' | :after_digit              => :plain("colon")
   '/' | :after_digit              => :plain("slash")
@@ -160,13 +161,13 @@ fn Phrase.starts_word(self, at: Size) -> Bool {
   (@has_digit_at(at - 1) or @has_degree_sign_at(at - 1)) and not is_closing_mark(@chars[at])
 }
 
-// Keyboards that type another script's digits type its marks too.
+// Keyboards that type another script's digits type its marks too. U+2044 is the fraction slash.
 pub fn plain_mark(c: Char) -> Char {
   match c {
     '．' | '٫' => '.'
     '，' | '٬' => ','
     '：' => ':'
-    '\u{ff0f}' => '/'
+    '\u{ff0f}' | '\u{2044}' => '/'
     else => if c == '−' or unicode.category(c) is :dash_punctuation { '-' } else { c }
   }
 }
@@ -176,6 +177,13 @@ pub fn plain_mark(c: Char) -> Char {
 fn can_lead_number(c: Char) -> Bool {
   plain_mark(c) is ' ' | '-' | ',' | ';' | ':' | '/'
     or unicode.category(c) is :open_punctuation | :initial_punctuation | :math_symbol
+}
+
+// Anywhere else, a straight quote may be closing a quotation, or stand for feet or inches.
+fn Phrase.opens_quote(self, at: Size) -> Bool {
+  require at < @chars.size
+
+  @chars[at] is '\'' | '"' and (at == 0 or @chars[at - 1] == ' ')
 }
 
 fn is_closing_mark(c: Char) -> Bool { is_pause(c) or c == ')' }

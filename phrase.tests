@@ -70,6 +70,19 @@ test "a number keeps its sign and its point after a bracket, a separator or an o
   expect spoken("50.2,-1.5") == "five zero decimal two, dash one decimal five"
 }
 
+test "a straight quote only starts a number at the start of the text or after a space" {
+  expect spoken("2 '.5") == "two, ' decimal five"
+  expect spoken("a'.5 a\"-5") == "a'. five a\"- five"
+  expect spoken("5'-10") == "five, '- one zero"
+}
+
+test "outside a coordinate, a raised point is only named between two digits" {
+  expect spoken("50·2°N") == "five zero decimal two degrees north"
+  expect spoken("2 ·5") == "two, · five"
+  expect spoken("2· 5") == "two, · five"
+  expect spoken("(·5)") == "(· five)"
+}
+
 test "the marks of other scripts are named too" {
   expect spoken(each("١٫٥", "１．５")) == "one decimal five"
   expect spoken(each("١٬٥", "１，５")) == "one comma five"

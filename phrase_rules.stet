@@ -270,11 +270,12 @@ pub spec fn mark_reading(chars: [Char], at: Int) -> Word? {
     if is_negative_at(chars, at) { return :plain("dash") }
     if is_fraction_at(chars, at) { return :plain("decimal") }
     if is_digit_at(chars, at + 1) {
+      if c == '·' { return :plain("decimal") }
       if is_comma(c) { return :plain("comma") }
       if is_colon(c) { return :plain("colon") }
       if is_slash(c) { return :plain("slash") }
     }
-  } else if at == 0 or may_precede_number(chars[at - 1]) {
+  } else if at == 0 or may_precede_number(chars[at - 1]) or is_opening_quote_at(chars, at - 1) {
     if is_negative_at(chars, at) {
       return :plain(if c == '−' { "minus" } else { "dash" })
     }
@@ -335,6 +336,10 @@ spec fn is_digit_at(chars: [Char], at: Int) -> Bool {
   chars.get(at) is some(c) and unicode.digit_value(c) is not none
 }
 
+spec fn is_opening_quote_at(chars: [Char], at: Int) -> Bool {
+  chars.get(at) is some('\'' | '"') and chars.get(at - 1) is none | some(' ')
+}
+
 spec fn may_precede_number(c: Char) -> Bool {
   c is ' ' | ';'
     or is_dash(c)
@@ -347,4 +352,4 @@ spec fn may_precede_number(c: Char) -> Bool {
 pub spec fn is_dash(c: Char) -> Bool { c == '−' or unicode.category(c) is :dash_punctuation }
 spec fn is_comma(c: Char) -> Bool { c is ',' | '，' | '٬' }
 spec fn is_colon(c: Char) -> Bool { c is ':' | '：' }
-spec fn is_slash(c: Char) -> Bool { c is '/' | '\u{ff0f}' }
+spec fn is_slash(c: Char) -> Bool { c is '/' | '\u{ff0f}' | '\u{2044}' }

@@ -51,6 +51,10 @@ proof fn letter_is_read(chars: [Char], at: Int) {
   prove if name_at(chars, at) is some(word) {
     letter_in(word) == if is_letter(c) { [c] } else { [] }
   }
+
+  prove letter_in(:plain("{c}")) == if is_letter(c) { [c] } else { [] }
+  prove letter_in(:attached("{c}")) == if is_letter(c) { [c] } else { [] }
+  prove letter_in(:attached(",")).is_empty()
 }
 
 proof fn reading_keeps_digits(chars: [Char], end: Int) {
