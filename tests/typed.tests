@@ -58,6 +58,13 @@ test "a point that may be punctuation gets none" {
   expect read_out("depth.5m") == "depth. five m"
 }
 
+test "a hemisphere or a second number is found however far on it is" {
+  count = 100_000
+  expect read_out("1°{"'".repeat(2 * count)}N") == "one degrees{" seconds".repeat(count)} north"
+  expect read_out("{"1°".repeat(count)}N") == "{"one degrees ".repeat(count)}north"
+  expect read_out("1{"+".repeat(count)}2") == "one, {"+".repeat(count)} two"
+}
+
 test "a relay whose position and count are only text" {
   call = Call {
     kind: :relay(station: "", vessel: Vessel { name: "Ada" }),
