@@ -1,7 +1,6 @@
 # Notes
 
 ## Open questions about the spec
-- Should a relay be able to give the other vessel's usual crew? The ticket says to speak my usual crew whenever the persons aboard are missing. But in a relay that line is about the other vessel, so rescuers would search for my boat's number of people, against rule 12. So a relay never speaks my usual crew, and says "Persons aboard: not given". The other vessel has no usual crew of its own, since the ticket doesn't ask for one.
 - Should spelling put a pause between two numbers too? The ticket says that two typed numbers never run together, and also that spelling doesn't change. I took the first to be about text that's read. So the call sign "2+3" is still "two + three", and a reader who passes over a mark with no name would say it as 23.
 
 ## Rules that must always hold
@@ -47,6 +46,7 @@
 - An MMSI that's exactly nine digits, ignoring spaces and dashes, is read in three groups of three. Any dash is ignored, and so is the true minus sign. The digits may be of any script, and a character such as ⑫ counts as the digits that it stands for.
 - Any other MMSI is spelled as a call sign is, and followed by "warning, this MMSI may be wrong".
 - If a MAYDAY or a PAN-PAN has a usual crew, even 0, and no persons aboard, its line is "Persons aboard: not given, usually NUMBER".
+- The other vessel in a relay has no usual crew of its own. With no count, the line is "Persons aboard: not given".
 - Other information is read as the help wanted is.
 - The time of the fix is spoken as its hour and minute in UTC, with the seconds dropped.
 - A fix's age is spoken in hours and minutes, rounded up to the minute.

@@ -221,7 +221,7 @@ These hold for every script that `script` or `script_allowing_stale_fix` returns
 **Typed text**
 - The names, the station, the nature, the help wanted and the other information keep every letter that was typed, in order, at any length and in any alphabet. A hemisphere's word counts as its letter.
 - A coordinate in them is read with every digit, in order, and then its own hemisphere's word.
-- Two numbers in them always have a word or a pause between them, and no number is split in two. That doesn't cover spelling, where a mark with no name gets no pause.
+- Two numbers in them always have a word or a pause between them, and a run of digits never has one inside it. That doesn't cover spelling, where a mark with no name gets no pause.
 - Their spaces and marks are read as this page and NOTES.md say. A mark that neither names, such as the + in 2+3, is printed and gets no word.
 - The script only adds "minus" to a part in which you typed the true minus sign.
 - In spelling, each letter from A to Z gets a code word that starts with it, and the marks `- / . , & ' ’` are named. Accents and invisible characters may be dropped, and any other letter or mark is kept, in order.

@@ -53,7 +53,7 @@ pub proof fn coordinate_keeps_its_hemisphere(chars: [Char], sign: Int, letter: I
 }
 
 // A listener who hears nothing for a bare mark still puts each digit in the number that it was
-// typed in. So two numbers never run together, and one is never split in two.
+// typed in. So two numbers never run together, and a run of digits is never split.
 pub proof fn numbers_stay_apart(text: Str) {
   spec chars = tidied(chars_of(text))
 
