@@ -10,7 +10,7 @@
    - PAN-PAN: opening, station, name, call sign, MMSI, position, nature of urgency, help wanted, persons aboard, other information, OVER.
    - MAYDAY RELAY: opening, station, my name, my call sign, my MMSI, and then a MAYDAY's heading and all that follows it, about the other vessel.
 3. A part that I left out gets a spoken note, or for the station, "All stations, all stations, all stations". It's never skipped in silence, and a part that I gave is never taken for a missing one.
-4. A position, whether it's a fix or a typed coordinate, is never spoken without its hemisphere words, or with the wrong ones.
+4. A position, whether it's a fix or a typed coordinate that's read, is never spoken without its hemisphere words, or with the wrong ones.
 5. A fix that's older than my limit is refused in every kind of call, unless I use the marked option, which I can ban.
 6. A stale fix that's let through says its age, and never sounds fresher than it is.
 7. Nothing but the time of its fix gets a call refused.

@@ -47,7 +47,6 @@ pub proof fn coordinate_keeps_its_hemisphere(chars: [Char], sign: Int, letter: I
   reading_only_grows(chars, letter + 1, chars.size)
   reading_keeps_digits(chars, letter + 1)
   prove is_in_coordinate(chars, letter)
-  prove not ends_pair_at(chars, letter)
   prove reading_at(chars, letter).size == 1
     and reading_at(chars, letter).last() == coordinate_reading(chars, letter)
 }

@@ -41,19 +41,11 @@ proof fn letter_is_read(chars: [Char], at: Int) {
   prove "{c}".chars.remaining() == [c]
   prove if mark_reading(chars, at) is not none { not is_letter(c) }
   prove if mark_reading(chars, at) is some(word) { letter_in(word).is_empty() }
-  prove if ends_pair_at(chars, at) { not is_letter(c) }
   prove if is_degree_sign_at(chars, at) { not is_letter(c) }
-  prove letter_in(:plain("degrees")).is_empty()
   prove if coordinate_reading(chars, at) is some(word) {
     letter_in(word) == if is_letter(c) { [c] } else { [] }
   }
 
-  prove if name_at(chars, at) is some(word) {
-    letter_in(word) == if is_letter(c) { [c] } else { [] }
-  }
-
-  prove letter_in(:plain("{c}")) == if is_letter(c) { [c] } else { [] }
-  prove letter_in(:attached("{c}")) == if is_letter(c) { [c] } else { [] }
   prove letter_in(:attached(",")).is_empty()
 }
 
@@ -63,10 +55,7 @@ proof fn reading_keeps_digits(chars: [Char], end: Int) {
 
   claim digits_spoken(reading_up_to(chars, end)) == digits_among(chars[..end])
 
-  if end > 0 {
-    reading_keeps_digits(chars, end - 1)
-    prove digits_spoken(reading_at(chars, end - 1)) == digits_among([chars[end - 1]])
-  }
+  if end > 0 { reading_keeps_digits(chars, end - 1) }
 }
 
 proof fn reading_only_grows(chars: [Char], end: Int, later: Int) {
@@ -95,6 +84,9 @@ proof fn reading_keeps_numbers_apart(chars: [Char], end: Int) {
   spec run = run_heard(reading_up_to(chars, end))
 
   claim places_heard(reading_up_to(chars, end)) == places_typed(chars[..end])
+
+  // These carry the proof from one character to the next. The first says that a number has already
+  // ended when unheard marks lead to another.
   claim if leads_to_number(chars, end) and is_unheard_at(chars, end) { run == 0 }
   claim if is_digit_at(chars, end) { run == run_typed(chars[..end]) }
   claim if ends_pair_at(chars, end) { run == 0 }
@@ -105,15 +97,12 @@ proof fn reading_keeps_numbers_apart(chars: [Char], end: Int) {
     reading_keeps_numbers_apart(chars, at)
     if unicode.digit_value(chars[at]) is some(digit) {
       prove run_heard(before + [Word.digit(digit)]) == run_heard(before) + 1
-      prove places_heard(before + [Word.digit(digit)]) == places_heard(before) + [run_heard(before)]
-      prove not is_bare_mark(:attached(","))
-      prove run == if pauses_after(chars, at) { 0 } else { run_heard(before) + 1 }
-      prove places_heard(reading_up_to(chars, end)) == places_heard(before) + [run_heard(before)]
     } else {
       only_unheard_marks_are_bare(chars, at)
+
+      // Any character that's heard ends the run, and one that isn't leaves it as it was.
       prove run
         == if is_unheard_at(chars, at) or ends_pair_at(chars, at) { run_heard(before) } else { 0 }
-      prove places_heard(reading_up_to(chars, end)) == places_heard(before)
     }
   }
 }
@@ -137,6 +126,4 @@ proof fn only_unheard_marks_are_bare(chars: [Char], at: Int) {
   prove if coordinate_reading(chars, at) is some(word) {
     word is :plain(_) and not is_bare_mark(word)
   }
-
-  prove if name_at(chars, at) is some(word) { word is :plain(_) and not is_bare_mark(word) }
 }
