@@ -7,7 +7,7 @@ import ./numerals
 import ./phrase_rules {
   chars_of, coordinate_reading, digits_among, digits_written, ends_in_gap, ends_pair_at,
   is_angle_part_at, is_blank, is_degree_sign_at, is_hemisphere_at, is_in_coordinate, is_unheard_at,
-  leads_to_hemisphere, leads_to_number, pauses_after, mark_reading, name_at, reading, reading_up_to,
+  leads_to_hemisphere, leads_to_number, mark_reading, name_at, pauses_after, reading, reading_up_to,
   says_something, tidied,
 }
 import ./speech {
