@@ -137,7 +137,7 @@ If the persons aboard are left out, a MAYDAY or a PAN-PAN then has this line:
 Persons aboard: not given, usually four
 ```
 
-If they're given, even as 0, the usual crew isn't spoken. Nor is it ever spoken in a relay, where the persons aboard are the other vessel's and your crew says nothing about them.
+A usual crew of 0 is spoken like any other. If the persons aboard are given, even as 0, the usual crew isn't spoken. Nor is it ever spoken in a relay, where the persons aboard are the other vessel's and your crew says nothing about them.
 
 ## Positions that are typed as text
 In a relay, text may be all that you have. In any text that's read, rather than spelled, a degree sign after a digit is "degrees", with or without a space. It's a *coordinate* if it's followed by only numbers, spaces and the marks below, and then by a capital N, S, E or W with no letter after it.
@@ -154,9 +154,9 @@ So `50°12.5'N` is "five zero degrees one two decimal five minutes north".
 Nothing else is taken for a position, since that would be a guess. `50 12N`, `N 50°12'` and `50.2, -1.5` get no hemisphere word, and nor does `50º12'N`, whose º isn't the degree sign, ° (U+00B0).
 
 ## Using the package
-demo/main.stet is a whole program to start from. The parts come in the ITU's order. A number that was typed as a word, such as "twelve", stays as it is.
+demo/main.stet is a whole program to start from. The parts come in the ITU's order. The name is said three times, and then spelled once if you ask for that. The call sign is always spelled. The other information is read as the help wanted is. A number that isn't written in digits, such as "twelve", "XII", "十二" or the Ethiopic ፲፪, stays as it was typed.
 
-Two numbers with only spaces and unspoken marks between them get a pause, so "2 - 3" is "two, - three" and can't sound like 23.
+Two numbers with only spaces and unspoken marks between them get a pause, so "2 - 3" is "two, - three" and can't sound like 23. Spelling adds no such pause, so the call sign "2+3" is "two + three".
 
 A negative number that's typed with a hyphen is read with "dash", so "air -15" is "air dash one five". Only the true minus sign, − (U+2212), is read as "minus".
 
