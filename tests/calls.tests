@@ -1,23 +1,19 @@
 // These tests see the package as an importer does.
 import distress_call {
-  AgeLimit, Call, Fix, Part, Position, Refusal, Script, script, script_allowing_stale_fix,
+  AgeLimit, Call, Fix, Part, Position, Refusal, script, script_allowing_stale_fix,
 }
 import time
 import unicode
+import ./helpers { digit_names, fix_at, line_in, line_of, lines_of, lines_with, noon, read_out }
 
-const noon = Moment.from_seconds(1_799_323_200)  // 2027-01-07T12:00:00Z
 const unknown_age = ", warning, the age of this fix is unknown"
-
-fn fix_at(taken_at: Moment) -> Fix {
-  Fix { position: Position.from_degrees(50.20575, -1.5) catch _ { panic("it's valid") }, taken_at }
-}
 
 fn full_call() -> Call {
   Call {
     name: "Sea Fox 2",
     call_sign: "MKLB7",
     mmsi: "235012345",
-    fix: fix_at(noon - 5m),
+    fix: Fix { position: Position.from_degrees(50.20575, -1.5), taken_at: noon - 5m },
     nature: "holed, 1.5 meters of water in the hull",
     persons_aboard: 12,
     help_wanted: "pumps and a tow",
@@ -25,20 +21,8 @@ fn full_call() -> Call {
   }
 }
 
-// These two make the call at the moment of its fix, so that it isn't refused.
-fn text_of(call: Call) -> Text { script(call, call.fix?.taken_at else noon, 0s).text() }
-
-fn line_of(call: Call, part: Part) -> Text {
-  line_in(script(call, call.fix?.taken_at else noon, 0s), part)
-}
-
-fn line_in(written: Script, part: Part) -> Text {
-  line = written.lines.first_where(line => line.part == part) else panic("it has no {part}")
-  line.text()
-}
-
 test "a full call" {
-  expect text_of(full_call()).lines() == [
+  expect lines_of(full_call()) == [
     "MAYDAY, MAYDAY, MAYDAY",
     "This is Sea Fox two, Sea Fox two, Sea Fox two",
     "Call sign Mike Kilo Lima Bravo seven",
@@ -92,7 +76,7 @@ test "every missing part gets a note" {
     other_information: blank,
   }
 
-  expect text_of(call) == """
+  expect lines_of(call).join("\n") == """
     MAYDAY, MAYDAY, MAYDAY
     This is a vessel, name not given
     Call sign not given
@@ -136,26 +120,22 @@ test "a number that's typed as one character is read digit by digit" {
   expect line_of(Call { name: "🔟" }, :name) == "This is one zero, one zero, one zero"
 }
 
-fn nature_read(text: Str) -> Text {
-  line_of(Call { nature: text }, :nature).trim_prefix("Nature of distress: ")
-}
-
 test "a dash before a number is read as a dash, since it may not be a sign" {
-  expect nature_read("POB:-5 adults") == "POB: dash five adults"
-  expect nature_read("-2 injured") == "dash two injured"
-  expect nature_read("2 -.5") == "two, dash decimal five"
-  expect nature_read("－5") == "dash five"
-  expect nature_read("air -15") == "air dash one five"
-  expect nature_read("F-16") == "F- one six"
+  expect read_out("POB:-5 adults") == "POB: dash five adults"
+  expect read_out("-2 injured") == "dash two injured"
+  expect read_out("2 -.5") == "two, dash decimal five"
+  expect read_out("－5") == "dash five"
+  expect read_out("air -15") == "air dash one five"
+  expect read_out("F-16") == "F- one six"
 }
 
 test "the true minus sign is read as minus, unless it's between two digits" {
-  expect nature_read("air −15") == "air minus one five"
-  expect nature_read("1−5") == "one dash five"
+  expect read_out("air −15") == "air minus one five"
+  expect read_out("1−5") == "one dash five"
 }
 
 test "typed text can't add a line, or leave a numeral to be read whole" (call: Call) {
-  text = text_of(call)
+  text = script(call, call.fix?.taken_at else noon, 0s).text()
   expect text.lines().size == if call.kind is :relay(_, _) { 12 } else { 11 }
   expect not text.char_list().any(c => unicode.is_digit(c))
 }
@@ -168,23 +148,23 @@ test "other information is read as the help wanted is" (text: Text) {
 test "the time of a fix agrees with the calendar's" (seconds: i32) {
   taken_at = Moment.from_seconds(seconds)
   clock = time.time_of_day(taken_at)
-  names = ["zero", "one", "two", "three", "four", "five", "six", "seven", "eight", "nine"]
   digits = [clock.hour / 10, clock.hour % 10, clock.minute / 10, clock.minute % 10]
-  expect line_of(Call { fix: fix_at(taken_at) }, :position)
-    .ends_with(" west, at {digits.map(digit => names[digit]).join(" ")} UTC")
+  expect line_in(script(Call { fix: fix_at(taken_at) }, taken_at, 0s), :position)
+    .ends_with(" west, at {digits.map(digit => digit_names[digit]).join(" ")} UTC")
 }
 
 test "a fix is accepted up to the limit, and refused after it" {
   call = Call { fix: fix_at(noon) }
-  expect script(call, noon + each(0s, 10m), 10m).text() == text_of(call)
+  expect script(call, noon + each(0s, 10m), 10m).text() == script(call, noon, 0s).text()
   expect script(call, noon + 10m + 1us, 10m) fails :stale_fix(600_000_001us)
   expect script(call, noon + 1us, 0s) fails :stale_fix(1us)
 }
 
 test "a fix may be ahead of the clock, but by no more than the limit" {
   call = Call { fix: fix_at(noon) }
-  expect script(call, noon - 2s, 10m).text() == text_of(call)
-  expect script(call, noon - 10m, 10m).text() == text_of(call).replace("UTC", "UTC{unknown_age}")
+  on_time = script(call, noon, 0s).text()
+  expect script(call, noon - 2s, 10m).text() == on_time
+  expect script(call, noon - 10m, 10m).text() == on_time.replace("UTC", "UTC{unknown_age}")
   expect script(call, noon - 11m, 10m) fails :future_fix(11m)
 }
 
@@ -199,82 +179,84 @@ test "a refusal says what's wrong" {
     == "the position fix is dated 3600s from now, so its age is unknown"
 }
 
-// Returns what's said after the time of a fix that's let through.
-fn warning_at(age: Duration, limit: AgeLimit) -> Text {
-  line =
-    line_in(script_allowing_stale_fix(Call { fix: fix_at(noon) }, noon + age, limit), :position)
-  line.strip_prefix(line_of(Call { fix: fix_at(noon) }, :position))
+// Returns what's said after the time of a fix that's let through at noon.
+fn warning_for(taken_at: Moment, max_age: AgeLimit) -> Text {
+  call = Call { fix: fix_at(taken_at) }
+  line_in(script_allowing_stale_fix(call, noon, max_age), :position)
+      .strip_prefix(line_in(script(call, taken_at, 0s), :position))
     else panic("the position changed")
 }
 
 test "a stale fix that's let through says its age, digit by digit" {
-  expect warning_at(25m, 10m) == ", warning, this fix is two five minutes old"
-  expect warning_at(1h, 10m) == ", warning, this fix is one hour zero minutes old"
-  expect warning_at(120h + 1m, 10m) == ", warning, this fix is one two zero hours one minute old"
-  expect warning_at(8760h, 10m)
+  expect warning_for(noon - 25m, 10m) == ", warning, this fix is two five minutes old"
+  expect warning_for(noon - 1h, 10m) == ", warning, this fix is one hour zero minutes old"
+  expect warning_for(noon - (120h + 1m), 10m)
+    == ", warning, this fix is one two zero hours one minute old"
+  expect warning_for(noon - 8760h, 10m)
     == ", warning, this fix is eight seven six zero hours zero minutes old"
 }
 
 test "an age is rounded up" {
-  expect warning_at(1us, 0s) == ", warning, this fix is one minute old"
-  expect warning_at(10m + 1us, 10m) == ", warning, this fix is one one minutes old"
-  expect warning_at(2h - 1s, 10m) == ", warning, this fix is two hours zero minutes old"
+  expect warning_for(noon - 1us, 0s) == ", warning, this fix is one minute old"
+  expect warning_for(noon - (10m + 1us), 10m) == ", warning, this fix is one one minutes old"
+  expect warning_for(noon - (2h - 1s), 10m) == ", warning, this fix is two hours zero minutes old"
 }
 
 test "a fix from the future that's let through doesn't pass for a fresh one" {
-  expect warning_at(each(-11m, -9000h), 10m) == unknown_age
+  expect warning_for(noon + each(11m, 9000h), 10m) == unknown_age
 }
 
-// The position's line at noon, for a fix that's dated `lead` ahead. It's the same with the option.
-fn position_ahead(lead: Duration, limit: AgeLimit) -> Text {
-  call = Call { fix: Fix { position: Position.from_degrees(50.2, -1.5), taken_at: noon + lead } }
-  line = line_in(script(call, noon, limit), :position)
-  expect line_in(script_allowing_stale_fix(call, noon, limit), :position) == line
+// Returns the position's line at noon, and checks that it's the same with the option.
+fn position_for(taken_at: Moment, max_age: AgeLimit) -> Text {
+  call = Call { fix: fix_at(taken_at) }
+  line = line_in(script(call, noon, max_age), :position)
+  expect line_in(script_allowing_stale_fix(call, noon, max_age), :position) == line
   line
 }
 
 test "a fix that's dated days ahead has a warning, even under a limit that accepts it" {
-  expect position_ahead(72h, 100h)
+  expect position_for(noon + 72h, 100h)
     == "Position five zero degrees one two decimal zero zero zero minutes north, "
       + "zero zero one degrees three zero decimal zero zero zero minutes west, "
       + "at one two zero zero UTC, warning, the age of this fix is unknown"
 }
 
 test "a fix may be a minute ahead with no warning, and no more" {
-  expect position_ahead(1m, 10m).ends_with("at one two zero one UTC")
-  expect position_ahead(1m + 1us, 10m).ends_with("at one two zero one UTC{unknown_age}")
-  expect position_ahead(10m, 10m).ends_with("at one two one zero UTC{unknown_age}")
-  expect position_ahead(10m + 1s, 10m) fails Refusal.future_fix(601s)
+  expect position_for(noon + 1m, 10m).ends_with("at one two zero one UTC")
+  expect position_for(noon + 1m + 1us, 10m).ends_with("at one two zero one UTC{unknown_age}")
+  expect position_for(noon + 10m, 10m).ends_with("at one two one zero UTC{unknown_age}")
+  expect position_for(noon + 10m + 1s, 10m) fails Refusal.future_fix(601s)
 }
 
 test "a fix that's further ahead than a limit of under a minute keeps its warning" {
-  expect position_ahead(20s, 20s).ends_with("at one two zero zero UTC")
-  expect position_ahead(30s, 20s) fails Refusal.future_fix(30s)
-  expect warning_at(-30s, 20s) == unknown_age
+  expect position_for(noon + 20s, 20s).ends_with("at one two zero zero UTC")
+  expect position_for(noon + 30s, 20s) fails Refusal.future_fix(30s)
+  expect warning_for(noon + 30s, 20s) == unknown_age
 }
 
 test "an old fix says so, whatever the limit" {
-  expect warning_at(12h - 1us, 48h) == ""
-  expect warning_at(24h - 1s, 48h) == ", warning, this fix is two four hours zero minutes old"
+  expect warning_for(noon - (12h - 1us), 48h) == ""
+  expect warning_for(noon - (24h - 1s), 48h)
+    == ", warning, this fix is two four hours zero minutes old"
   expect line_in(script(Call { fix: fix_at(noon) }, noon + 24h, 48h), :position)
     .ends_with("UTC, warning, this fix is two four hours zero minutes old")
 }
 
 test "a fix that's 12 hours old or more says its age, so yesterday's doesn't sound new" {
-  expect position_ahead(30s - 24h, 24h)
+  expect position_for(noon - 24h + 30s, 24h)
     .ends_with("at one two zero zero UTC, warning, this fix is two four hours zero minutes old")
-  expect position_ahead(-12h, 24h)
+  expect position_for(noon - 12h, 24h)
     .ends_with("at zero zero zero zero UTC, warning, this fix is one two hours zero minutes old")
-  expect position_ahead(1s - 12h, 24h).ends_with("at zero zero zero zero UTC")
+  expect position_for(noon - 12h + 1s, 24h).ends_with("at zero zero zero zero UTC")
 }
 
 test "the option changes nothing in a call that would be accepted" (
   call: Call,
   now: Moment,
-  limit: AgeLimit,
+  max_age: AgeLimit,
 ) {
-  text = script_allowing_stale_fix(call, now, limit).text()
-  accepted = script(call, now, limit) catch _ {
+  text = script_allowing_stale_fix(call, now, max_age).text()
+  accepted = script(call, now, max_age) catch _ {
     expect text.contains("UTC, warning, ")
     return
   }
@@ -287,16 +269,14 @@ test "the usual crew only ever adds itself to a note that my own persons aboard 
   usual_crew: Size,
   now: Moment,
 ) {
-  var expected = script_allowing_stale_fix(Call { ..call, usual_crew: none }, now, 10m)
-    .text()
-    .lines()
-    .map(line => "{line}")
+  without = script_allowing_stale_fix(Call { ..call, usual_crew: none }, now, 10m)
+  var persons = line_in(without, :persons)
   if call.persons_aboard is none and call.kind is not :relay(_, _) {
     as_count =
       line_of(Call { persons_aboard: usual_crew }, :persons).trim_prefix("Persons aboard: ")
-    expected[8] = "Persons aboard: not given, usually {as_count}"
+    persons = "Persons aboard: not given, usually {as_count}"
   }
 
   expect script_allowing_stale_fix(Call { ..call, usual_crew }, now, 10m).text()
-    == expected.join("\n")
+    == lines_with(without, :persons, persons).join("\n")
 }

@@ -1,6 +1,7 @@
 // Generated text seldom has a rare character, so these tests try every character of a kind.
 import distress_call { Call, Vessel, script }
 import unicode
+import ./helpers { line_of }
 
 fn assigned_chars() -> List<Char> {
   var chars = List<Char>()
@@ -118,9 +119,7 @@ test "any other numeral or symbol is left as it was typed" {
   expect said(typed).lines().has("Nature of distress: {typed}")
 }
 
-fn spelled(text: Str) -> Text {
-  script(Call { call_sign: text }, Moment.epoch(), 0s).lines[2].text()
-}
+fn spelled(text: Str) -> Text { line_of(Call { call_sign: text }, :call_sign) }
 
 test "every form of the letters A to Z is spelled as those letters, and any other letter is kept" {
   set_time_limit(120s)

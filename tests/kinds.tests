@@ -1,39 +1,10 @@
 // Each kind of call in full, as it's written on the radio card.
-import distress_call { Call, Fix, Part, Position, Vessel, script, script_allowing_stale_fix }
-
-const noon = Moment.from_seconds(1_799_323_200)  // 2027-01-07T12:00:00Z
-const limit = 10m
-
-const position = "Position five zero degrees one two decimal zero zero zero minutes north, "
-  + "zero zero one degrees three zero decimal zero zero zero minutes west, at one one five eight UTC"
-
-fn fix_aged(age: Duration) -> Fix {
-  Fix { position: Position.from_degrees(50.2, -1.5), taken_at: noon - age }
-}
-
-// Returns the script a part at a time, and checks that the whole text is the same.
-fn lines_of(call: Call) -> List<Text> {
-  written = script(call, noon, limit)
-  lines = written.lines.map(line => line.text())
-  expect written.text() == lines.join("\n")
-  lines
+import distress_call { Call, Part, Vessel, script, script_allowing_stale_fix }
+import ./helpers {
+  ada, fix_at, limit, line_of, lines_of, lines_with, mayday, noon, pan_pan, relay, sample_position,
 }
 
 fn parts_of(call: Call) -> List<Part> { script(call, noon, limit).lines.map(line => line.part) }
-
-fn mayday() -> Call {
-  Call {
-    name: "Tern 2",
-    spell_name: true,
-    call_sign: "MKL7",
-    mmsi: "235012345",
-    fix: fix_aged(2m),
-    nature: "fire",
-    help_wanted: "a lifeboat",
-    persons_aboard: 4,
-    other_information: "liferaft for 6",
-  }
-}
 
 test "a MAYDAY" {
   expect lines_of(mayday()) == [
@@ -43,7 +14,7 @@ test "a MAYDAY" {
     "MMSI two three five, zero one two, three four five",
     "MAYDAY Tern two, call sign Mike Kilo Lima seven, "
       + "MMSI two three five, zero one two, three four five",
-    position,
+    sample_position,
     "Nature of distress: fire",
     "Help wanted: a lifeboat",
     "Persons aboard: four",
@@ -80,22 +51,9 @@ test "the heading ends with the MMSI's own words, including any note or warning"
       "MMSI two three five Oscar one two three four five, warning, this MMSI may be wrong",
     ),
   ] {
-    lines = lines_of(Call { ..mayday(), mmsi })
-    expect lines[3] == said
-    expect lines[4] == "MAYDAY Tern two, call sign Mike Kilo Lima seven, {said}"
-  }
-}
-
-fn pan_pan() -> Call {
-  Call {
-    kind: :pan_pan(station: "Solent Coastguard"),
-    name: "Tern",
-    call_sign: "MKL7",
-    mmsi: "235012345",
-    fix: fix_aged(2m),
-    nature: "engine failure",
-    help_wanted: "a tow",
-    persons_aboard: 12,
+    call = Call { ..mayday(), mmsi }
+    expect line_of(call, :mmsi) == said
+    expect line_of(call, :heading) == "MAYDAY Tern two, call sign Mike Kilo Lima seven, {said}"
   }
 }
 
@@ -106,7 +64,7 @@ test "a PAN-PAN" {
     "This is Tern, Tern, Tern",
     "Call sign Mike Kilo Lima seven",
     "MMSI two three five, zero one two, three four five",
-    position,
+    sample_position,
     "Nature of urgency: engine failure",
     "Help wanted: a tow",
     "Persons aboard: one two",
@@ -136,15 +94,15 @@ test "the station is said three times and never spelled, or else all stations ar
     ("?", "All stations, all stations, all stations"),
     ("", "All stations, all stations, all stations"),
   ] {
-    expect lines_of(Call { kind: :pan_pan(station), spell_name: true })[1] == said
-    expect lines_of(Call { kind: :relay(station, ada()), spell_name: true })[1] == said
+    expect line_of(Call { kind: :pan_pan(station), spell_name: true }, :station) == said
+    expect line_of(Call { kind: :relay(station, ada()), spell_name: true }, :station) == said
   }
 }
 
 test "a word that was typed is kept in a PAN-PAN" {
-  lines = lines_of(Call { ..pan_pan(), name: "Mayday", nature: "not in distress" })
-  expect lines[2] == "This is Mayday, Mayday, Mayday"
-  expect lines[6] == "Nature of urgency: not in distress"
+  call = Call { ..pan_pan(), name: "Mayday", nature: "not in distress" }
+  expect line_of(call, :name) == "This is Mayday, Mayday, Mayday"
+  expect line_of(call, :pan_pan_nature) == "Nature of urgency: not in distress"
 }
 
 test "a PAN-PAN has no MAYDAY or distress that wasn't typed" (
@@ -167,22 +125,6 @@ test "a PAN-PAN has no MAYDAY or distress that wasn't typed" (
   }
 }
 
-fn ada() -> Vessel {
-  Vessel { name: "Ada 3", spell_name: true, mmsi: "227000111" }
-}
-
-fn relay(vessel: Vessel = ada()) -> Call {
-  Call {
-    kind: :relay(station: "", vessel),
-    name: "Tern",
-    call_sign: "MKL7",
-    mmsi: "235012345",
-    fix: fix_aged(2m),
-    nature: "sinking",
-    persons_aboard: 2,
-  }
-}
-
 test "a MAYDAY RELAY" {
   expect lines_of(relay()) == [
     "MAYDAY RELAY, MAYDAY RELAY, MAYDAY RELAY",
@@ -192,7 +134,7 @@ test "a MAYDAY RELAY" {
     "MMSI two three five, zero one two, three four five",
     "MAYDAY Ada three, I spell: Alfa Delta Alfa, three, call sign not given, "
       + "MMSI two two seven, zero zero zero, one one one",
-    position,
+    sample_position,
     "Nature of distress: sinking",
     "Help wanted: not given",
     "Persons aboard: two",
@@ -217,24 +159,24 @@ test "a MAYDAY RELAY" {
 }
 
 test "nothing of mine fills a gap in a relay's heading" {
-  var expected = lines_of(relay())
-  expected[5] = "MAYDAY a vessel, name not given, call sign not given, MMSI not given"
-  expect lines_of(relay(Vessel { spell_name: each(false, true) })) == expected
+  heading = "MAYDAY a vessel, name not given, call sign not given, MMSI not given"
+  expect lines_of(relay(Vessel { spell_name: each(false, true) }))
+    == lines_with(script(relay(), noon, limit), :heading, heading)
 }
 
 test "each vessel's name is spelled only if that's asked for of that vessel" {
   mine = each(false, true)
   theirs = each(false, true)
-  lines = lines_of(Call { ..relay(Vessel { ..ada(), spell_name: theirs }), spell_name: mine })
-  expect lines[2].contains("I spell:") == mine
-  expect lines[5].contains("I spell:") == theirs
+  call = Call { ..relay(Vessel { ..ada(), spell_name: theirs }), spell_name: mine }
+  expect line_of(call, :name).contains("I spell:") == mine
+  expect line_of(call, :heading).contains("I spell:") == theirs
 }
 
 test "a relay is my own first lines, and then the other vessel's MAYDAY from its heading on" (
   call: Call,
   other: Vessel,
 ) {
-  mine = Call { ..call, kind: :mayday, fix: fix_aged(2m) }
+  mine = Call { ..call, kind: :mayday, fix: fix_at(noon - 2m) }
   theirs = Call {
     ..mine,
     name: other.name,
@@ -243,13 +185,18 @@ test "a relay is my own first lines, and then the other vessel's MAYDAY from its
     usual_crew: none,
   }
 
-  relayed = lines_of(Call { ..mine, kind: :relay("", Vessel { ..other, spell_name: false }) })
-  expect relayed[2..5] == lines_of(mine)[1..4]
-  expect relayed[5..] == lines_of(theirs)[4..]
+  expected = parts_of(relay()).map(part => match part {
+    :relay_opening | :station => line_of(relay(), part)
+    :name | :call_sign | :mmsi => line_of(mine, part)
+    else => line_of(theirs, part)
+  })
+
+  relayed = Call { ..mine, kind: :relay("", Vessel { ..other, spell_name: false }) }
+  expect lines_of(relayed) == expected
 }
 
 test "a stale fix is refused in every kind of call, unless the option lets it through" {
-  call = Call { ..each(mayday(), pan_pan(), relay()), fix: fix_aged(25m) }
+  call = Call { ..each(mayday(), pan_pan(), relay()), fix: fix_at(noon - 25m) }
   expect script(call, noon, limit) fails :stale_fix(25m)
   expect script_allowing_stale_fix(call, noon, limit).lines.any(
     line => line.part is :position
@@ -259,13 +206,13 @@ test "a stale fix is refused in every kind of call, unless the option lets it th
 }
 
 test "a fix that's dated ahead is warned of or refused in every kind of call" {
-  call = Call { ..each(mayday(), pan_pan(), relay()), fix: fix_aged(-5m) }
+  call = Call { ..each(mayday(), pan_pan(), relay()), fix: fix_at(noon + 5m) }
   expect lines_of(call).any(line => line.ends_with("UTC, warning, the age of this fix is unknown"))
   expect script(call, noon, 4m) fails :future_fix(5m)
 }
 
 fn uncounted() -> Call {
-  Call { name: "Tern", call_sign: "MKL7", mmsi: "235012345", usual_crew: 4, fix: fix_aged(2m) }
+  Call { name: "Tern", call_sign: "MKL7", mmsi: "235012345", usual_crew: 4, fix: fix_at(noon - 2m) }
 }
 
 test "a MAYDAY says the usual crew if nobody has counted heads" {
@@ -276,7 +223,7 @@ test "a MAYDAY says the usual crew if nobody has counted heads" {
     "MMSI two three five, zero one two, three four five",
     "MAYDAY Tern, call sign Mike Kilo Lima seven, "
       + "MMSI two three five, zero one two, three four five",
-    position,
+    sample_position,
     "Nature of distress: not given",
     "Help wanted: not given",
     "Persons aboard: not given, usually four",
@@ -286,19 +233,18 @@ test "a MAYDAY says the usual crew if nobody has counted heads" {
 }
 
 test "a count is said in place of the usual crew, even if it's 0" {
-  var expected = lines_of(uncounted())
   for (count, said) in [(6, "Persons aboard: six"), (0, "Persons aboard: zero")] {
-    expected[8] = said
-    expect lines_of(Call { ..uncounted(), persons_aboard: count }) == expected
+    expect lines_of(Call { ..uncounted(), persons_aboard: count })
+      == lines_with(script(uncounted(), noon, limit), :persons, said)
   }
 }
 
 test "the usual crew is read digit by digit, and 0 isn't the same as none" {
-  expect lines_of(Call { ..uncounted(), usual_crew: 120 })[8]
+  expect line_of(Call { ..uncounted(), usual_crew: 120 }, :persons)
     == "Persons aboard: not given, usually one two zero"
-  expect lines_of(Call { ..uncounted(), usual_crew: 0 })[8]
+  expect line_of(Call { ..uncounted(), usual_crew: 0 }, :persons)
     == "Persons aboard: not given, usually zero"
-  expect lines_of(Call { ..uncounted(), usual_crew: none })[8] == "Persons aboard: not given"
+  expect line_of(Call { ..uncounted(), usual_crew: none }, :persons) == "Persons aboard: not given"
 }
 
 test "a PAN-PAN says the usual crew too" {
@@ -325,19 +271,19 @@ test "a PAN-PAN says the usual crew too" {
 }
 
 test "a stale fix is refused or warned of as before, in a call with a usual crew" {
-  call = Call { ..uncounted(), fix: fix_aged(25m) }
+  call = Call { ..uncounted(), fix: fix_at(noon - 25m) }
   expect script(call, noon, limit) fails :stale_fix(25m)
 
-  var expected = lines_of(uncounted())
-  expected[5] =
-    position.replace("five eight UTC", "three five UTC, warning, this fix is two five minutes old")
-  expect script_allowing_stale_fix(call, noon, limit).text() == expected.join("\n")
+  position = sample_position.replace(
+    "five eight UTC",
+    "three five UTC, warning, this fix is two five minutes old",
+  )
+  expect script_allowing_stale_fix(call, noon, limit).text()
+    == lines_with(script(uncounted(), noon, limit), :position, position).join("\n")
 }
 
 test "my usual crew is never given as the other vessel's in a relay" {
-  var expected = lines_of(relay())
-  expect lines_of(Call { ..relay(), usual_crew: 4 }) == expected
-
-  expected[9] = "Persons aboard: not given"
-  expect lines_of(Call { ..relay(), usual_crew: 4, persons_aboard: none }) == expected
+  expect lines_of(Call { ..relay(), usual_crew: 4 }) == lines_of(relay())
+  expect lines_of(Call { ..relay(), usual_crew: 4, persons_aboard: none })
+    == lines_with(script(relay(), noon, limit), :persons, "Persons aboard: not given")
 }

@@ -1,13 +1,6 @@
 // How positions and numbers that were typed as text are read.
-import distress_call { Call, Vessel, script }
-
-fn lines_of(call: Call) -> List<Text> {
-  script(call, Moment.epoch(), 0s).lines.map(line => line.text())
-}
-
-fn read_out(text: Str) -> Text {
-  lines_of(Call { other_information: text })[9].trim_prefix("Other information: ")
-}
+import distress_call { Call, Vessel }
+import ./helpers { digit_names, line_of, lines_of, read_out }
 
 test "a typed coordinate has its units and its hemisphere" {
   expect read_out("50°12.5'N") == "five zero degrees one two decimal five minutes north"
@@ -29,7 +22,7 @@ test "other text isn't taken for a coordinate" {
 }
 
 test "a coordinate in a name is read, but spelled as it was typed" {
-  expect lines_of(Call { name: "45°N", spell_name: true })[1]
+  expect line_of(Call { name: "45°N", spell_name: true }, :name)
     == "This is four five degrees north, four five degrees north, four five degrees north, "
       + "I spell: four five ° November"
 }
@@ -121,10 +114,6 @@ table Hemisphere | typed: Str {
 }
 
 data Coordinate { degrees: Digit, is_spaced: Bool, pieces: List<Piece>, hemisphere: Hemisphere }
-
-const digit_names: [Str; 10] = [
-  "zero", "one", "two", "three", "four", "five", "six", "seven", "eight", "nine",
-]
 
 test "any run of coordinates is read with every digit, unit and hemisphere, in order" (
   coordinates: List<Coordinate>,
