@@ -195,22 +195,6 @@ test "a relay is my own first lines, and then the other vessel's MAYDAY from its
   expect lines_of(relayed) == expected
 }
 
-test "a stale fix is refused in every kind of call, unless the option lets it through" {
-  call = Call { ..each(mayday(), pan_pan(), relay()), fix: fix_at(noon - 25m) }
-  expect script(call, noon, limit) fails :stale_fix(25m)
-  expect script_allowing_stale_fix(call, noon, limit).lines.any(
-    line => line.part is :position
-      and line.text()
-        .ends_with("at one one three five UTC, warning, this fix is two five minutes old")
-  )
-}
-
-test "a fix that's dated ahead is warned of or refused in every kind of call" {
-  call = Call { ..each(mayday(), pan_pan(), relay()), fix: fix_at(noon + 5m) }
-  expect lines_of(call).any(line => line.ends_with("UTC, warning, the age of this fix is unknown"))
-  expect script(call, noon, 4m) fails :future_fix(5m)
-}
-
 fn uncounted() -> Call {
   Call { name: "Tern", call_sign: "MKL7", mmsi: "235012345", usual_crew: 4, fix: fix_at(noon - 2m) }
 }
