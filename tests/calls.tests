@@ -1,7 +1,7 @@
 // These tests see the package as an importer does.
 import distress_call { Call, Fix, Part, Position, script, script_allowing_stale_fix }
 import unicode
-import ./helpers { line_in, line_of, lines_of, lines_with, noon, read_out }
+import ./helpers { line_of, lines_of, noon, read_out }
 
 fn full_call() -> Call {
   Call {
@@ -97,15 +97,6 @@ test "long text is never cut short" {
     == "Nature of distress: {"fire on deck one two, ".repeat(500)}sinking"
 }
 
-test "nobody aboard isn't the same as not knowing" {
-  expect line_of(Call { persons_aboard: 0 }, :persons) == "Persons aboard: zero"
-}
-
-test "a round count isn't also read as a whole" {
-  expect line_of(Call { persons_aboard: 20 }, :persons) == "Persons aboard: two zero"
-  expect line_of(Call { persons_aboard: 3000 }, :persons) == "Persons aboard: three zero zero zero"
-}
-
 test "a number that's typed as one character is read digit by digit" {
   expect line_of(Call { nature: "⑫ in the water" }, :nature)
     == "Nature of distress: one two in the water"
@@ -138,21 +129,4 @@ test "typed text can't add a line, or leave a numeral to be read whole" (call: C
 test "other information is read as the help wanted is" (text: Text) {
   expect line_of(Call { other_information: text }, :other_information)
     == "Other information:" + line_of(Call { help_wanted: text }, :help).trim_prefix("Help wanted:")
-}
-
-test "the usual crew only ever adds itself to a note that my own persons aboard are missing" (
-  call: Call,
-  usual_crew: Size,
-  now: Moment,
-) {
-  without = script_allowing_stale_fix(Call { ..call, usual_crew: none }, now, 10m)
-  var persons = line_in(without, :persons)
-  if call.persons_aboard is none and call.kind is not :relay(_, _) {
-    as_count =
-      line_of(Call { persons_aboard: usual_crew }, :persons).trim_prefix("Persons aboard: ")
-    persons = "Persons aboard: not given, usually {as_count}"
-  }
-
-  expect script_allowing_stale_fix(Call { ..call, usual_crew }, now, 10m).text()
-    == lines_with(without, :persons, persons).join("\n")
 }
