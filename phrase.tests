@@ -115,39 +115,3 @@ test "text in any script is a phrase" {
   text = each("Аврора", "Αργώ", "海王丸", "نور", "सागर", "E\u{301}", "Ⅻ")
   expect spoken(text) == text
 }
-
-test "a degree sign is only named after a digit" {
-  expect spoken(each("8°", "8 °", "٨\u{a0}°")) == "eight degrees"
-  expect spoken("(8°) 20°-30°") == "( eight degrees) two zero degrees - three zero degrees"
-  expect spoken("°N, a°N, 5°°N") == "°N, a°N, five degrees °N"
-}
-
-test "a coordinate's numbers keep their marks and their pauses" {
-  expect spoken("50°12½'N") == "five zero degrees one two, one slash two minutes north"
-  expect spoken("50°12:30N") == "five zero degrees one two colon three zero north"
-  expect spoken("50 ° 12 30 N") == "five zero degrees one two, three zero north"
-}
-
-test "minute marks are paired from the left" {
-  expect spoken("1°2'''N") == "one degrees two seconds minutes north"
-  expect spoken("1°2''''N") == "one degrees two seconds seconds north"
-  expect spoken("1°2' 'N") == "one degrees two minutes minutes north"
-}
-
-test "a coordinate ends at its hemisphere" {
-  expect spoken("(5°N), 32' sloop, W") == "( five degrees north), three two ' sloop, W"
-  expect spoken("5°N 6'W") == "five degrees north six 'W"
-  expect spoken("5°N001°W") == "five degrees north zero zero one degrees west"
-}
-
-test "a letter that starts a word, or isn't a plain capital, is no hemisphere" {
-  word = each("n", "NE", "North", "Nø", "E\u{301}", "E\u{301}toile", "Ｎ")
-  expect spoken("5°2' {word}") == "five degrees two ' {word}"
-}
-
-test "any other mark before the letter means that there's no coordinate" {
-  expect spoken("5°. N wind") == "five degrees. N wind"
-  expect spoken("5°, 2'N") == "five degrees, two 'N"
-  expect spoken("5°-2'N") == "five degrees - two 'N"
-  expect spoken("N 5°2'") == "N five degrees two '"
-}

@@ -5,6 +5,8 @@ import distress_call { Call, Fix, Part, Position, Script, Vessel, script }
 pub const noon = Moment.from_seconds(1_799_323_200)  // 2027-01-07T12:00:00Z
 pub const limit = 10m
 
+pub type Digit = Int where 0 <= it <= 9
+
 pub const digit_names: [Str; 10] = [
   "zero", "one", "two", "three", "four", "five", "six", "seven", "eight", "nine",
 ]
