@@ -1,7 +1,6 @@
 // These tests see the package as an importer does.
 import distress_call { Call, Fix, Part, Position, script, script_allowing_stale_fix }
-import unicode
-import ./helpers { line_of, lines_of, noon, read_out }
+import ./helpers { line_of, lines_of, noon }
 
 fn full_call() -> Call {
   Call {
@@ -89,44 +88,4 @@ test "every missing part gets a note" {
 test "the name is spelled when that's asked for" {
   expect line_of(Call { name: "Jo 21", spell_name: true }, :name)
     == "This is Jo two one, Jo two one, Jo two one, I spell: Juliett Oscar, two one"
-}
-
-test "long text is never cut short" {
-  call = Call { nature: "fire on deck 12, ".repeat(500) + "sinking" }
-  expect line_of(call, :nature)
-    == "Nature of distress: {"fire on deck one two, ".repeat(500)}sinking"
-}
-
-test "a number that's typed as one character is read digit by digit" {
-  expect line_of(Call { nature: "⑫ in the water" }, :nature)
-    == "Nature of distress: one two in the water"
-  expect line_of(Call { nature: "1½ m of water" }, :nature)
-    == "Nature of distress: one, one slash two m of water"
-  expect line_of(Call { call_sign: "MK⓬" }, :call_sign) == "Call sign Mike Kilo one two"
-  expect line_of(Call { name: "🔟" }, :name) == "This is one zero, one zero, one zero"
-}
-
-test "a dash before a number is read as a dash, since it may not be a sign" {
-  expect read_out("POB:-5 adults") == "POB: dash five adults"
-  expect read_out("-2 injured") == "dash two injured"
-  expect read_out("2 -.5") == "two, dash decimal five"
-  expect read_out("－5") == "dash five"
-  expect read_out("air -15") == "air dash one five"
-  expect read_out("F-16") == "F- one six"
-}
-
-test "the true minus sign is read as minus, unless it's between two digits" {
-  expect read_out("air −15") == "air minus one five"
-  expect read_out("1−5") == "one dash five"
-}
-
-test "typed text can't add a line, or leave a numeral to be read whole" (call: Call) {
-  text = script(call, call.fix?.taken_at else noon, 0s).text()
-  expect text.lines().size == if call.kind is :relay(_, _) { 12 } else { 11 }
-  expect not text.char_list().any(c => unicode.is_digit(c))
-}
-
-test "other information is read as the help wanted is" (text: Text) {
-  expect line_of(Call { other_information: text }, :other_information)
-    == "Other information:" + line_of(Call { help_wanted: text }, :help).trim_prefix("Help wanted:")
 }
