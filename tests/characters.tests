@@ -1,7 +1,7 @@
 // Generated text seldom has a rare character, so these tests try every character of a kind.
-import distress_call { Call, Vessel, script }
+import distress_call { Call, Kind, Vessel, script }
 import unicode
-import ./helpers { line_of }
+import ./helpers { limit, line_of, lines_of, noon }
 
 fn assigned_chars() -> List<Char> {
   var chars = List<Char>()
@@ -14,39 +14,10 @@ fn assigned_chars() -> List<Char> {
   chars
 }
 
-test "no character adds a line, or leaves a digit to be read whole" {
-  set_time_limit(120s)
-
-  var typed = ""
-  for c in assigned_chars() { typed.push_char(c) }
-
-  written = script(Call { call_sign: typed, nature: typed }, Moment.epoch(), 0s)
-  for line in written.lines {
-    expect not line.text().char_list().any(c => unicode.is_digit(c) or is_break_or_control(c))
-  }
-}
-
-test "nor does any in a station, an MMSI, the other vessel or the other information" {
-  set_time_limit(120s)
-
-  var typed = ""
-  for c in assigned_chars() { typed.push_char(c) }
-
-  vessel = Vessel { name: typed, spell_name: true, call_sign: typed, mmsi: typed }
-  call = Call { kind: :relay(typed, vessel), mmsi: typed, other_information: typed }
-  for line in script(call, Moment.epoch(), 0s).lines {
-    expect not line.text().char_list().any(c => unicode.is_digit(c) or is_break_or_control(c))
-  }
-}
-
-fn is_break_or_control(c: Char) -> Bool {
-  unicode.category(c) is :control | :line_separator | :paragraph_separator
-}
-
-// The script of a relay that has this text in every part that takes text.
-fn said(text: Str) -> Text {
-  call = Call {
-    kind: :relay(text, Vessel { name: text, spell_name: true, call_sign: text, mmsi: text }),
+// A call that has this text in every part that takes text.
+fn call_full_of(text: Str, kind: Kind) -> Call {
+  Call {
+    kind,
     name: text,
     spell_name: true,
     call_sign: text,
@@ -55,8 +26,29 @@ fn said(text: Str) -> Text {
     help_wanted: text,
     other_information: text,
   }
+}
 
-  script(call, Moment.epoch(), 0s).text()
+// A relay has the most such parts.
+fn relay_full_of(text: Str) -> Call {
+  vessel = Vessel { name: text, spell_name: true, call_sign: text, mmsi: text }
+  call_full_of(text, :relay(station: text, vessel))
+}
+
+fn said(text: Str) -> Text { script(relay_full_of(text), noon, limit).text() }
+
+test "no character adds a line, or leaves a digit to be read whole" {
+  set_time_limit(120s)
+
+  var typed = ""
+  for c in assigned_chars() { typed.push_char(c) }
+
+  for line in lines_of(each(call_full_of(typed, :mayday), relay_full_of(typed))) {
+    expect not line.char_list().any(c => unicode.is_digit(c) or is_break_or_control(c))
+  }
+}
+
+fn is_break_or_control(c: Char) -> Bool {
+  unicode.category(c) is :control | :line_separator | :paragraph_separator
 }
 
 // Each character that stands for digits, and what would be typed for it on a plain keyboard.
@@ -151,7 +143,7 @@ test "only the true minus sign is read as minus, and any other dash as dash" {
   }
 
   // Nor is any other character written out with that sign in it.
-  text = script(Call { nature: others }, Moment.epoch(), 0s).text()
+  text = script(Call { nature: others }, noon, limit).text()
   expect not text.contains("minus") and not text.contains("−")
   expect said("−5, (−.5").lines().has("Nature of distress: minus five, ( minus decimal five")
 }
