@@ -6,6 +6,7 @@ Add it to your program with `stet add PATH_TO_THIS_FOLDER marine/distress_call`.
 ## MAYDAY
 Use a MAYDAY when your own vessel, or someone aboard, is in grave and imminent danger and needs help at once. A call is a MAYDAY unless you give it another `kind`.
 
+<!-- example: mayday -->
 ```stet
 import marine/distress_call { Call, Fix, Position, Vessel }
 
@@ -44,6 +45,7 @@ fn main() fails nothing {
 
 At 11:57 UTC, that prints:
 
+<!-- example: mayday_output -->
 ```text
 MAYDAY, MAYDAY, MAYDAY
 This is Sea Fox two, Sea Fox two, Sea Fox two, I spell: Sierra Echo Alfa, Foxtrot Oscar X-ray, two
@@ -67,6 +69,7 @@ Two other ways of saying "I don't know" are yours to leave out:
 ## PAN-PAN
 Use a PAN-PAN when the matter is urgent but nobody is in grave and imminent danger, as when an engine fails in calm water. With this call in the program above:
 
+<!-- example: pan_pan -->
 ```stet
 call = Call {
   kind: :pan_pan(station: "Solent Coastguard"),
@@ -80,6 +83,7 @@ call = Call {
 }
 ```
 
+<!-- example: pan_pan_output -->
 ```text
 PAN-PAN, PAN-PAN, PAN-PAN
 Solent Coastguard, Solent Coastguard, Solent Coastguard
@@ -97,6 +101,7 @@ OVER
 ## MAYDAY RELAY
 Use a MAYDAY RELAY when another vessel is in grave and imminent danger, and can't call for itself or hasn't been answered. The call's name, call sign, MMSI and usual crew are still yours. Its fix, nature, help wanted, persons aboard and other information are the other vessel's.
 
+<!-- example: relay -->
 ```stet
 call = Call {
   kind: :relay(station: "", vessel: Vessel { name: "Ada 3", spell_name: true, mmsi: "227000111" }),
@@ -109,6 +114,7 @@ call = Call {
 }
 ```
 
+<!-- example: relay_output -->
 ```text
 MAYDAY RELAY, MAYDAY RELAY, MAYDAY RELAY
 All stations, all stations, all stations
@@ -127,12 +133,14 @@ OVER
 ## The usual crew
 There may be no time to count heads. So give the number that your boat usually carries as `usual_crew`, beside its name, call sign and MMSI, and keep `persons_aboard` for a real count.
 
+<!-- example: usual_crew -->
 ```stet
 call = Call { name: "Tern", call_sign: "MKL7", mmsi: "235012345", usual_crew: 4 }
 ```
 
 If the persons aboard are left out, a MAYDAY or a PAN-PAN then has this line:
 
+<!-- example: usual_crew_output -->
 ```text
 Persons aboard: not given, usually four
 ```
@@ -179,6 +187,7 @@ An MMSI that isn't nine digits, ignoring spaces and dashes, is spelled and follo
 ## Stale fixes
 `script_allowing_stale_fix` ends a stale position with its age, as in "warning, this fix is two five minutes old". It's an opt-out, so a program can ban it in its package.stet, which covers all three kinds of call:
 
+<!-- example: ban -->
 ```text
 limits
   nobody may use marine/distress_call.script_allowing_stale_fix
@@ -186,6 +195,7 @@ limits
 
 A program that bans it has to make a refused call without its fix, so the script says "Position not given":
 
+<!-- example: call_without_fix -->
 ```stet
 script = distress_call.script(call, now, max_fix_age: 10m) catch refusal {
   Log.line("{refusal}")

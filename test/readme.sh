@@ -10,9 +10,11 @@ mkdir src
 head -n 1 "$package/package.stet" > package.stet
 stet add "$package" marine/distress_call
 
-# Prints the README's code block number $1.
+# Prints the README's code block that follows the line "<!-- example: $1 -->". If there's none, it
+# fails and says so.
 block() {
-  awk -v wanted="$1" '/^```/ { fences++; next } fences == 2 * wanted - 1' "$package/README.md"
+  sed -n "/^<!-- example: $1 -->\$/,/^\`\`\`\$/p" "$package/README.md" | sed '1,2d;$d' | grep '' ||
+    { echo "README.md has no example named $1" >&2; exit 1; }
 }
 
 # Runs the program on standard input at $1 minutes before noon, with a fix that's $2 old.
@@ -22,22 +24,19 @@ run() {
   ./program > printed
 }
 
-# Prints the first example, with the call in block $1 in place of its own.
+# Prints the MAYDAY's program, with the call in the example $1 in place of its own.
 with_call() {
-  block 1 | sed '/^  call = /,$d'
+  block mayday | sed '/^  call = /,$d'
   block "$1" | sed 's/^/  /'
-  block 1 | sed -n '/If the fix is refused/,$p'
+  block mayday | sed -n '/If the fix is refused/,$p'
 }
 
-# The MAYDAY, the PAN-PAN and the relay, each with what it should print.
-block 1 > mayday.example
-block 2 > mayday.expected
-with_call 3 > pan_pan.example
-block 4 > pan_pan.expected
-with_call 5 > relay.example
-block 6 > relay.expected
+block mayday > mayday.example
+with_call pan_pan > pan_pan.example
+with_call relay > relay.example
 
 for kind in mayday pan_pan relay; do
+  block ${kind}_output > $kind.expected
   run 3 2m < $kind.example
   diff $kind.expected printed
 
@@ -64,11 +63,11 @@ expect_call_without_position mayday "50.0, 358.5" longitude
 expect_call_without_position mayday "0.0 \\/ 0.0, -1.5" latitude
 
 # The usual crew, with the line that it should give.
-with_call 7 | run 3 2m
-block 8 > usual_crew.expected
+with_call usual_crew | run 3 2m
+block usual_crew_output > usual_crew.expected
 grep "^Persons aboard" printed | diff usual_crew.expected -
 
-{ echo; block 9; } >> package.stet
+{ echo; block ban; } >> package.stet
 for kind in mayday pan_pan relay; do
   # With the ban, the example's own fallback can't be built.
   cp $kind.example src/main.stet
@@ -78,7 +77,7 @@ for kind in mayday pan_pan relay; do
   # The other fallback takes its place, and makes the same call without the stale fix.
   {
     sed '/^  script = /,$d' $kind.example
-    block 10 | sed 's/^/  /'
+    block call_without_fix | sed 's/^/  /'
     sed -n '/Console.print/,$p' $kind.example
   } | run 0 25m
   sed 's/^Position .*/Position not given/' $kind.expected | diff - printed
