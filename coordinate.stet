@@ -65,7 +65,7 @@ fn Phrase.has_hemisphere_at(self, at: Size) -> Bool {
 
   if hemisphere_name(@chars[at]) is none { return false }
   next = @chars.get(at + 1) else return true
-  kind_of(next) is not :letter
+  class_of(next) is not :letter
     and unicode.category(next) is not :nonspacing_mark | :spacing_mark | :enclosing_mark
 }
 

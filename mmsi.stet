@@ -1,7 +1,8 @@
 // Reads an MMSI, the number by which a coast station matches a call to the radio's digital alert.
 
 import unicode
-import ./phrase { Phrase, digit_value, plain_mark }
+import ./characters { digit_value, plain_mark }
+import ./phrase { Phrase }
 import ./phrase_rules { digits_among, is_dash }
 import ./speech { Word, digits_spoken, is_speakable, says_distress, says_minus }
 import ./spelling { is_spelling_of, spelled }

@@ -3,6 +3,7 @@
 part coordinate
 
 import unicode
+import ./characters { class_of, digit_value, is_pause, is_readable, plain_mark }
 import ./numerals
 import ./phrase_rules {
   chars_of, coordinate_reading, digits_among, digits_written, ends_in_gap, ends_pair_at,
@@ -10,9 +11,7 @@ import ./phrase_rules {
   leads_to_hemisphere, leads_to_number, mark_reading, name_at, pauses_after, reading, reading_up_to,
   says_something, tidied,
 }
-import ./speech {
-  Digit, Word, digits_spoken, has_no_numeral, is_speakable, says_distress, says_minus,
-}
+import ./speech { Word, digits_spoken, is_speakable, says_distress, says_minus }
 
 // Typed text that has something to say. It's on one line, with single spaces between its words.
 pub type Phrase { pub readonly chars: List<Char> }
@@ -36,7 +35,7 @@ pub fn Phrase.of(text: Str) -> Phrase? {
     invariant chars == tidied(typed[..at])
     invariant needs_space == (ends_in_gap(typed[..at]) and not chars.is_empty())
 
-    match kind_of(c) {
+    match class_of(c) {
       :invisible => {}
       :gap => needs_space = not chars.is_empty()
       :digit(_) | :letter | :mark => {
@@ -161,17 +160,6 @@ fn Phrase.starts_word(self, at: Size) -> Bool {
   (@has_digit_at(at - 1) or @has_degree_sign_at(at - 1)) and not is_closing_mark(@chars[at])
 }
 
-// Keyboards that type another script's digits type its marks too. U+2044 is the fraction slash.
-pub fn plain_mark(c: Char) -> Char {
-  match c {
-    '．' | '٫' => '.'
-    '，' | '٬' => ','
-    '：' => ':'
-    '\u{ff0f}' | '\u{2044}' => '/'
-    else => if c == '−' or unicode.category(c) is :dash_punctuation { '-' } else { c }
-  }
-}
-
 // After any other character, a dash or a point is more likely to be punctuation, as in F-16 or
 // No.5.
 fn can_lead_number(c: Char) -> Bool {
@@ -188,8 +176,6 @@ fn Phrase.opens_quote(self, at: Size) -> Bool {
 
 fn is_closing_mark(c: Char) -> Bool { is_pause(c) or c == ')' }
 
-fn is_pause(c: Char) -> Bool { c is ',' | '.' | ';' | ':' | '!' | '?' }
-
 fn Phrase.has_digit_at(self, at: Int) -> Bool {
   @chars.get(at) is some(c) and digit_value(c) is not none
 }
@@ -200,37 +186,4 @@ fn Phrase.has_mark_at(self, at: Int, mark: Char) -> Bool {
 
 fn Phrase.has_unsigned_number_at(self, at: Int) -> Bool {
   @has_digit_at(at) or (@has_mark_at(at, '.') and @has_digit_at(at + 1))
-}
-
-type Kind = digit(Digit) | letter | mark | gap | invisible
-
-// A line break is only a gap, so that typed text can't pass itself off as another part of the call.
-fn kind_of(c: Char) -> Kind {
-  if digit_value(c) is some(digit) { return :digit(digit) }
-  if unicode.is_default_ignorable(c) { return :invisible }
-
-  match unicode.category(c) {
-    :space_separator | :line_separator | :paragraph_separator | :control => :gap
-    // These include accents, which say nothing without a letter.
-    :nonspacing_mark | :spacing_mark | :enclosing_mark | :format => :mark
-    :connector_punctuation | :dash_punctuation | :open_punctuation | :close_punctuation => :mark
-    :initial_punctuation | :final_punctuation | :other_punctuation => :mark
-    :math_symbol | :currency_symbol | :modifier_symbol | :other_symbol | :surrogate => :mark
-    else => :letter
-  }
-}
-
-fn is_readable(c: Char) -> Bool {
-  claim result == says_something(c)
-
-  kind_of(c) is :digit(_) | :letter
-}
-
-// Phones and plotters may be set to type the digits of another script, such as ٣ or ３.
-pub fn digit_value(c: Char) -> Digit? {
-  claim if Int(c) < 128 {
-    result == if '0' <= c <= '9' { some(Int(c) - 48) } else { none }
-  }
-
-  unicode.digit_value(c)
 }

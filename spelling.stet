@@ -1,7 +1,8 @@
 // Spells a phrase in the radio alphabet.
 
 import unicode
-import ./phrase { Phrase, digit_value }
+import ./characters { digit_value }
+import ./phrase { Phrase }
 import ./phrase_rules { digits_among, says_something }
 import ./speech { Word, digits_spoken, is_speakable, says_distress, says_minus }
 
