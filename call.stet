@@ -4,6 +4,7 @@ import ./fix { AgeLimit, Fix, is_reading_of }
 import ./mmsi { is_mmsi_reading }
 import ./phrase { Phrase }
 import ./phrase_rules { chars_of, digits_written, is_blank, reading, tidied }
+import ./reader
 import ./script { Line, Part, Script, is_mayday, is_pan_pan, is_relay }
 import ./speech {
   Word, digit_words, digits_of, digits_spoken, is_speakable, last_number_heard, names_distress,
@@ -99,7 +100,7 @@ fn station_line(station: Str) -> Line {
 
   typed = Phrase.of(station)
     else return Line(:station, [:plain("All stations, all stations, all stations")])
-  Line(:station, three_times(typed.spoken()))
+  Line(:station, three_times(reader.spoken(typed)))
 }
 
 fn name_line(name: Str, spell: Bool) -> Line {
@@ -108,7 +109,7 @@ fn name_line(name: Str, spell: Bool) -> Line {
   claim if says_minus(result.words) { chars_of(name).has('−') }
 
   typed = Phrase.of(name) else return Line(:name, [:plain(name_note)])
-  var words = three_times(typed.spoken())
+  var words = three_times(reader.spoken(typed))
   spec digits = digits_written(name)
   prove digits_spoken(words) == digits + digits + digits
   if spell {
@@ -169,7 +170,7 @@ fn name_once(name: Str, spell: Bool) -> List<Word> {
   claim if says_minus(result) { chars_of(name).has('−') }
 
   typed = Phrase.of(name) else return [:plain(name_note)]
-  var words = typed.spoken()
+  var words = reader.spoken(typed)
   if spell { words += name_spelling(typed) }
   words
 }
@@ -188,7 +189,7 @@ fn text_line(part: Part, text: Str) -> Line {
   claim if says_minus(result.words) { chars_of(text).has('−') }
 
   typed = Phrase.of(text) else return missing(part)
-  Line(part, typed.spoken())
+  Line(part, reader.spoken(typed))
 }
 
 fn persons_line(persons: Size?, usual_crew: Size?) -> Line {

@@ -48,4 +48,6 @@ pub fn plain_mark(c: Char) -> Char {
   }
 }
 
-pub fn is_pause(c: Char) -> Bool { c is ',' | '.' | ';' | ':' | '!' | '?' }
+pub fn has_digit_at(chars: [Char], at: Int) -> Bool {
+  chars.get(at) is some(c) and digit_value(c) is not none
+}

@@ -5,7 +5,7 @@ part proofs/phrase_rules
 
 import unicode
 import ./numerals { plain_form, written_out }
-import ./speech { Word, digits_spoken }
+import ./speech { Word, digits_spoken, is_speakable, says_distress, says_minus }
 
 // However long the text is, and whatever its script, its letters are all said, in order.
 pub proof fn no_letter_is_lost(text: Str) {
@@ -141,6 +141,10 @@ pub spec fn ends_in_gap(typed: [Char]) -> Bool {
   if is_invisible(last) { ends_in_gap(typed[..typed.size - 1]) } else { not is_visible(last) }
 }
 
+pub spec fn is_single_spaced(chars: [Char]) -> Bool {
+  every at in 1..chars.size { chars[at - 1] != ' ' or chars[at] != ' ' }
+}
+
 spec fn is_visible(c: Char) -> Bool {
   unicode.digit_value(c) is not none
     or not is_invisible(c)
@@ -170,7 +174,7 @@ pub spec fn reading_up_to(chars: [Char], end: Int) -> [Word] {
   reading_up_to(chars, end - 1) + reading_at(chars, end - 1)
 }
 
-spec fn reading_at(chars: [Char], at: Int) -> [Word] {
+pub spec fn reading_at(chars: [Char], at: Int) -> [Word] {
   c = chars.get(at) else return []
   if unicode.digit_value(c) is some(digit) {
     return [Word.digit(digit)] + if pauses_after(chars, at) { [Word.attached(",")] } else { [] }

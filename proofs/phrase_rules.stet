@@ -58,6 +58,21 @@ proof fn reading_keeps_digits(chars: [Char], end: Int) {
   if end > 0 { reading_keeps_digits(chars, end - 1) }
 }
 
+// A reading has just the digits that were typed, and no word that could mislead.
+pub proof fn reading_adds_nothing(chars: [Char], end: Int) {
+  require 0 <= end <= chars.size
+  decreases end
+
+  spec words = reading_up_to(chars, end)
+
+  claim digits_spoken(words) == digits_among(chars[..end])
+  claim is_speakable(words) and not says_distress(words)
+  claim if says_minus(words) { chars.has('−') }
+
+  reading_keeps_digits(chars, end)
+  if end > 0 { reading_adds_nothing(chars, end - 1) }
+}
+
 proof fn reading_only_grows(chars: [Char], end: Int, later: Int) {
   require 0 <= end <= later <= chars.size
   decreases later
