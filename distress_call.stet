@@ -6,6 +6,7 @@ pub module
 must be proved
 
 import ./call as calls
+import ./call_rules
 import ./fix as fixes
 import ./position as positions
 import ./script as scripts
@@ -34,12 +35,15 @@ pub type Part = scripts.Part
 // old, or is dated more than a minute ahead.
 pub fn script(call: Call, now: Moment, max_fix_age: AgeLimit) -> Script fails Refusal uses nothing {
   claim fails == (call.fix is some(fix) and not fixes.is_fresh(fix, now, max_fix_age))
-  claim if succeeds { calls.says_every_part(result.lines, call, now, max_fix_age) }
-  claim if succeeds { calls.warns_of_wrong_clock(result.lines, call, now) }
-  claim if succeeds { calls.warns_of_old_fix(result.lines, call, now) }
-  claim if succeeds { calls.adds_no_minus(result.lines, call) }
-  claim if succeeds { calls.raises_no_false_alarm(result.lines, call) }
-  claim if succeeds { calls.gives_no_false_count(result.lines, call) }
+  claim if succeeds {
+    call_rules.says_every_part(result.lines, call, now, max_fix_age)
+  }
+
+  claim if succeeds { call_rules.warns_of_wrong_clock(result.lines, call, now) }
+  claim if succeeds { call_rules.warns_of_old_fix(result.lines, call, now) }
+  claim if succeeds { call_rules.adds_no_minus(result.lines, call) }
+  claim if succeeds { call_rules.raises_no_false_alarm(result.lines, call) }
+  claim if succeeds { call_rules.gives_no_false_count(result.lines, call) }
   claim if fails :stale_fix(age) {
     call.fix is some(fix) and age == now - fix.taken_at and age > max_fix_age
   }
@@ -63,12 +67,12 @@ pub restricted fn script_allowing_stale_fix(
   max_fix_age: AgeLimit,
 ) -> Script uses nothing {
   weakens "The position may be out of date, so rescuers may search where the vessel no longer is."
-  claim calls.says_every_part(result.lines, call, now, max_fix_age)
-  claim calls.warns_of_wrong_clock(result.lines, call, now)
-  claim calls.warns_of_old_fix(result.lines, call, now)
-  claim calls.adds_no_minus(result.lines, call)
-  claim calls.raises_no_false_alarm(result.lines, call)
-  claim calls.gives_no_false_count(result.lines, call)
+  claim call_rules.says_every_part(result.lines, call, now, max_fix_age)
+  claim call_rules.warns_of_wrong_clock(result.lines, call, now)
+  claim call_rules.warns_of_old_fix(result.lines, call, now)
+  claim call_rules.adds_no_minus(result.lines, call)
+  claim call_rules.raises_no_false_alarm(result.lines, call)
+  claim call_rules.gives_no_false_count(result.lines, call)
   claim never panics
   claim terminates
 
