@@ -8,6 +8,7 @@ must be proved
 import ./call as calls
 import ./call_rules
 import ./fix as fixes
+import ./layout
 import ./position as positions
 import ./script as scripts
 
@@ -56,7 +57,7 @@ pub fn script(call: Call, now: Moment, max_fix_age: AgeLimit) -> Script fails Re
   claim terminates
 
   if call.fix is some(fix) and fixes.refusal(fix, now, max_fix_age) is some(reason) { fail reason }
-  calls.compose(call, now, max_fix_age)
+  layout.compose(call, now, max_fix_age)
 }
 
 // Returns the same script as `script` does, except that it lets through a fix that `script` would
@@ -76,5 +77,5 @@ pub restricted fn script_allowing_stale_fix(
   claim never panics
   claim terminates
 
-  calls.compose(call, now, max_fix_age)
+  layout.compose(call, now, max_fix_age)
 }

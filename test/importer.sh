@@ -60,7 +60,7 @@ expect_refused "arg-count"
 write_kind ':pan_pan("Solent", distress_call.Vessel {})'
 expect_refused "arg-count"
 
-write_main "calls.compose(call, Clock.now(), 10m)" "import marine/distress_call/call as calls"
+write_main "layout.compose(call, Clock.now(), 10m)" "import marine/distress_call/layout"
 expect_refused "private to its package"
 
 write_main "distress_call.Script { lines: [] }"
