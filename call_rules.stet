@@ -1,5 +1,5 @@
-// The rules for a whole script, which the claims are written in terms of. They call none of the
-// code that builds its lines.
+// The rules for a whole script, which the claims are written in terms of. They call nothing in
+// lines.stet or layout.stet, so that one slip there can't change both the code and its rule.
 
 import ./call { Call, Vessel }
 import ./fix { Fix, is_reading_of }
@@ -7,8 +7,8 @@ import ./mmsi { is_mmsi_reading }
 import ./phrase_rules { chars_of, digits_written, is_blank, reading, tidied }
 import ./script { Line, is_mayday, is_pan_pan, is_relay }
 import ./speech {
-  Word, digit_words, digits_of, digits_spoken, last_number_heard, names_distress, says_distress,
-  says_minus,
+  Times, Word, digit_words, digits_of, digits_spoken, last_number_heard, names_distress,
+  says_distress, says_minus,
 }
 import ./spelling { is_spelling_of }
 
@@ -29,7 +29,7 @@ spec fn says_part(line: Line, call: Call, now: Moment, max_age: Duration) -> Boo
   match line.part {
     :opening | :pan_pan_opening | :relay_opening | :closing => words.is_empty()
     :station => says_station(words, station_of(call))
-    :name => says_name(words, call.name, call.spell_name)
+    :name => says_name(words, call.name, :thrice, call.spell_name)
     :call_sign => says_call_sign(words, call.call_sign)
     :mmsi => says_mmsi(words, call.mmsi)
     :heading => says_heading(words, vessel_in_distress(call))
@@ -119,17 +119,19 @@ pub spec fn says_station(words: [Word], station: Str) -> Bool {
     return words == [:plain("All stations, all stations, all stations")]
   }
 
-  says_name(words, station, false)
+  says_name(words, station, :thrice, spell: false)
 }
 
-pub spec fn says_name(words: [Word], name: Str, spell: Bool) -> Bool {
+pub spec fn says_name(words: [Word], name: Str, times: Times, spell: Bool) -> Bool {
   if is_blank(name) { return words == [:plain("a vessel, name not given")] }
   digits = digits_written(name)
   chars = tidied(chars_of(name))
   once = reading(chars)
-  thrice = once + [Word.attached(",")] + once + [Word.attached(",")] + once
-  spells_if_asked(words, thrice, chars, spell)
-    and digits_spoken(words) == digits + digits + digits + if spell { digits } else { [] }
+  comma = [Word.attached(",")]
+  said = if times is :thrice { once + comma + once + comma + once } else { once }
+  digits_said = if times is :thrice { digits + digits + digits } else { digits }
+  spells_if_asked(words, said, chars, spell)
+    and digits_spoken(words) == digits_said + if spell { digits } else { [] }
 }
 
 // Whether the words are those in `said`, and then the spelling of `chars` if that was asked for.
@@ -152,19 +154,11 @@ spec fn is_heading_split(words: [Word], name_end: Int, sign_end: Int, vessel: Ve
   0 <= name_end
     and name_end + 2 <= sign_end
     and sign_end + 2 <= words.size
-    and says_name_once(words[..name_end], vessel.name, vessel.spell_name)
+    and says_name(words[..name_end], vessel.name, :once, vessel.spell_name)
     and words[name_end..name_end + 2] == [Word.attached(","), :plain("call sign")]
     and says_call_sign(words[name_end + 2..sign_end], vessel.call_sign)
     and words[sign_end..sign_end + 2] == [Word.attached(","), :plain("MMSI")]
     and says_mmsi(words[sign_end + 2..], vessel.mmsi)
-}
-
-pub spec fn says_name_once(words: [Word], name: Str, spell: Bool) -> Bool {
-  if is_blank(name) { return words == [:plain("a vessel, name not given")] }
-  digits = digits_written(name)
-  chars = tidied(chars_of(name))
-  spells_if_asked(words, reading(chars), chars, spell)
-    and digits_spoken(words) == digits + if spell { digits } else { [] }
 }
 
 pub spec fn says_text(words: [Word], text: Str) -> Bool {
@@ -190,17 +184,13 @@ pub spec fn says_fix(words: [Word], given: Fix?, now: Moment, max_age: Duration)
 }
 
 pub spec fn says_persons(words: [Word], counted: Size?, usual_crew: Size?) -> Bool {
-  if counted is none and usual_crew is some(usual) {
-    return words == [Word.plain("not given, usually")] + digit_words(usual, 1)
-      and digits_spoken(words) == digits_of(usual, 1)
+  if counted is some(count) {
+    return words == digit_words(count, 1) and digits_spoken(words) == digits_of(count, 1)
   }
 
-  says_count(words, counted)
-}
-
-spec fn says_count(words: [Word], given: Size?) -> Bool {
-  count = given else return is_note(words)
-  words == digit_words(count, 1) and digits_spoken(words) == digits_of(count, 1)
+  usual = usual_crew else return is_note(words)
+  words == [Word.plain("not given, usually")] + digit_words(usual, 1)
+    and digits_spoken(words) == digits_of(usual, 1)
 }
 
 spec fn is_note(words: [Word]) -> Bool { words == [:plain("not given")] }

@@ -2,8 +2,8 @@
 
 import ./call { Vessel }
 import ./call_rules {
-  says_call_sign, says_fix, says_heading, says_mmsi, says_name, says_name_once, says_persons,
-  says_station, says_text,
+  says_call_sign, says_fix, says_heading, says_mmsi, says_name, says_persons, says_station,
+  says_text,
 }
 import ./fix { AgeLimit, Fix }
 import ./mmsi
@@ -12,12 +12,10 @@ import ./phrase_rules { chars_of, digits_written }
 import ./reader
 import ./script { Line, Part }
 import ./speech {
-  Word, digits_spoken, is_speakable, last_number_heard, number, number_is_heard, says_distress,
-  says_minus,
+  Times, Word, digits_spoken, is_speakable, last_number_heard, number, number_is_heard,
+  says_distress, says_minus,
 }
 import ./spelling { spelled, spelling_is_never_silent }
-
-const name_note = "a vessel, name not given"
 
 pub fn station_line(station: Str) -> Line {
   claim result.part is :station and says_station(result.words, station)
@@ -30,30 +28,37 @@ pub fn station_line(station: Str) -> Line {
 }
 
 pub fn name_line(name: Str, spell: Bool) -> Line {
-  claim result.part is :name and says_name(result.words, name, spell)
+  claim result.part is :name and says_name(result.words, name, :thrice, spell)
   claim not says_distress(result.words)
   claim if says_minus(result.words) { chars_of(name).has('−') }
 
-  typed = Phrase.of(name) else return Line(:name, [:plain(name_note)])
-  var words = three_times(reader.spoken(typed))
+  Line(:name, name_words(name, :thrice, spell))
+}
+
+fn name_words(name: Str, times: Times, spell: Bool) -> List<Word> {
+  claim says_name(result, name, times, spell)
+  claim is_speakable(result) and not says_distress(result)
+  claim if says_minus(result) { chars_of(name).has('−') }
+
+  typed = Phrase.of(name) else return [:plain("a vessel, name not given")]
+  var words = reader.spoken(typed)
+  if times is :thrice { words = three_times(words) }
+
   spec digits = digits_written(name)
-  prove digits_spoken(words) == digits + digits + digits
+  spec said = if times is :thrice { digits + digits + digits } else { digits }
+  prove digits_spoken(words) == said
   if spell {
-    words += name_spelling(typed)
+    words += [Word.attached(","), :plain("I spell:")] + spelled(typed)
 
     // Without this step, the claim needs a long search.
-    prove digits_spoken(words) == digits + digits + digits + digits
+    prove digits_spoken(words) == said + digits
   }
 
-  Line(:name, words)
+  words
 }
 
 fn three_times(words: [Word]) -> List<Word> {
   words + [:attached(",")] + words + [:attached(",")] + words
-}
-
-fn name_spelling(name: Phrase) -> List<Word> {
-  [Word.attached(","), :plain("I spell:")] + spelled(name)
 }
 
 pub fn call_sign_line(call_sign: Str) -> Line {
@@ -79,7 +84,7 @@ pub fn heading_line(vessel: Vessel) -> Line {
   claim result.part is :heading and says_heading(result.words, vessel)
   claim if says_minus(result.words) { chars_of(vessel.name).has('−') }
 
-  name = name_once(vessel.name, vessel.spell_name)
+  name = name_words(vessel.name, :once, vessel.spell_name)
   call_sign = call_sign_line(vessel.call_sign).words
   identity = mmsi_line(vessel.mmsi).words
   words = name
@@ -88,17 +93,6 @@ pub fn heading_line(vessel: Vessel) -> Line {
     + [:attached(","), :plain("MMSI")]
     + identity
   Line(:heading, words)
-}
-
-fn name_once(name: Str, spell: Bool) -> List<Word> {
-  claim says_name_once(result, name, spell)
-  claim is_speakable(result)
-  claim if says_minus(result) { chars_of(name).has('−') }
-
-  typed = Phrase.of(name) else return [:plain(name_note)]
-  var words = reader.spoken(typed)
-  if spell { words += name_spelling(typed) }
-  words
 }
 
 pub fn position_line(given: Fix?, now: Moment, max_age: AgeLimit) -> Line {

@@ -8,6 +8,9 @@ pub type Word =
   | plain(Text)
   | attached(Text)  // This follows the word before it with no space, as a comma does.
 
+// How often a name is said.
+pub type Times = once | thrice
+
 table digit_name(digit: Digit) -> Str {
   0 => "zero"
   1 => "one"
