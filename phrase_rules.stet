@@ -1,11 +1,15 @@
-// The rules for typed text, which the claims are written in terms of. They call none of the code
-// that they check, so that one slip can't change both.
+// The rules for typed text, which the claims are written in terms of. They're kept apart from the
+// code that they check, so that one slip can't change both. The exception is `plain_digits` in
+// numerals.stet, which `chars_of` and `plain_form` share with the code. So no proof checks which
+// digits a character such as ½ stands for, and tests/characters.tests does.
 
 part proofs/phrase_rules
 
 import unicode
 import ./numerals { plain_form, written_out }
 import ./speech { Word, digits_spoken, is_speakable, says_distress, says_minus }
+
+// ---- What the rules guarantee ----
 
 // However long the text is, and whatever its script, its letters are all said, in order.
 pub proof fn no_letter_is_lost(text: Str) {
@@ -61,6 +65,23 @@ pub proof fn numbers_stay_apart(text: Str) {
   reading_keeps_numbers_apart(chars, chars.size)
 }
 
+// ---- What a listener hears ----
+
+// Typed text has a word for each letter, and a hemisphere's word counts as its letter. Any other
+// longer word is the name of a mark.
+spec fn letters_spoken(words: [Word]) -> [Char] { words.flat_map(word => letter_in(word)) }
+
+spec fn letter_in(word: Word) -> [Char] {
+  :plain(text) | :attached(text) = word else return []
+  match text {
+    "north" => ['N']
+    "south" => ['S']
+    "east" => ['E']
+    "west" => ['W']
+    else => if text.chars.remaining() is [c] and is_letter(c) { [c] } else { [] }
+  }
+}
+
 // For each digit, how many digits of its number come before it. For "12 + 3" that's 0, 1 and 0.
 spec fn places_typed(chars: [Char]) -> [Int] {
   if chars.is_empty() { return [] }
@@ -93,27 +114,7 @@ spec fn is_bare_mark(word: Word) -> Bool {
     and c is not ',' | '.' | ';' | ':' | '!' | '?'
 }
 
-// Typed text has a word for each letter, and a hemisphere's word counts as its letter. Any other
-// longer word is the name of a mark.
-spec fn letters_spoken(words: [Word]) -> [Char] { words.flat_map(word => letter_in(word)) }
-
-spec fn letter_in(word: Word) -> [Char] {
-  :plain(text) | :attached(text) = word else return []
-  match text {
-    "north" => ['N']
-    "south" => ['S']
-    "east" => ['E']
-    "west" => ['W']
-    else => if text.chars.remaining() is [c] and is_letter(c) { [c] } else { [] }
-  }
-}
-
-spec fn is_letter(c: Char) -> Bool { says_something(c) and unicode.digit_value(c) is none }
-
-// Typed text, with any character such as ½ or ⑫ written out in plain digits.
-pub spec fn chars_of(text: Str) -> [Char] { written_out(text.chars.remaining()) }
-
-pub spec fn is_blank(text: Str) -> Bool { not chars_of(text).any(c => says_something(c)) }
+// ---- Characters ----
 
 // A letter or a number in any script. One that Unicode doesn't know yet gets the benefit of the
 // doubt.
@@ -124,6 +125,34 @@ pub spec fn says_something(c: Char) -> Bool {
         | :modifier_letter | :other_letter | :decimal_number | :letter_number | :other_number
         | :private_use | :unassigned
 }
+
+spec fn is_letter(c: Char) -> Bool { says_something(c) and unicode.digit_value(c) is none }
+
+spec fn is_combining_mark(c: Char) -> Bool {
+  unicode.category(c) is :nonspacing_mark | :spacing_mark | :enclosing_mark
+}
+
+spec fn is_digit_at(chars: [Char], at: Int) -> Bool {
+  chars.get(at) is some(c) and unicode.digit_value(c) is not none
+}
+
+pub spec fn digits_among(chars: [Char]) -> [Int] {
+  chars.flat_map(c => if unicode.digit_value(c) is some(digit) { [digit] } else { [] })
+}
+
+pub spec fn is_dash(c: Char) -> Bool { c == '−' or unicode.category(c) is :dash_punctuation }
+spec fn is_comma(c: Char) -> Bool { c is ',' | '，' | '٬' }
+spec fn is_colon(c: Char) -> Bool { c is ':' | '：' }
+spec fn is_slash(c: Char) -> Bool { c is '/' | '\u{ff0f}' | '\u{2044}' }
+
+// ---- Cleaning ----
+
+// Typed text, with any character such as ½ or ⑫ written out in plain digits.
+pub spec fn chars_of(text: Str) -> [Char] { written_out(text.chars.remaining()) }
+
+pub spec fn digits_written(text: Str) -> [Int] { digits_among(chars_of(text)) }
+
+pub spec fn is_blank(text: Str) -> Bool { not chars_of(text).any(c => says_something(c)) }
 
 // Typed text without its invisible characters, and with one space for each gap between its words.
 pub spec fn tidied(typed: [Char]) -> [Char] {
@@ -156,11 +185,7 @@ spec fn is_invisible(c: Char) -> Bool {
   unicode.is_default_ignorable(c) and unicode.digit_value(c) is none
 }
 
-pub spec fn digits_written(text: Str) -> [Int] { digits_among(chars_of(text)) }
-
-pub spec fn digits_among(chars: [Char]) -> [Int] {
-  chars.flat_map(c => if unicode.digit_value(c) is some(digit) { [digit] } else { [] })
-}
+// ---- The reading as a whole ----
 
 // What's said for tidied text, which is at most one word for each character, and its pauses.
 pub spec fn reading(chars: [Char]) -> [Word] {
@@ -191,26 +216,6 @@ pub spec fn reading_at(chars: [Char], at: Int) -> [Word] {
   [if is_joined { Word.attached("{c}") } else { :plain("{c}") }]
 }
 
-// Whether only spaces and marks that aren't heard lie between this character and the next number.
-pub spec fn pauses_after(chars: [Char], at: Int) -> Bool {
-  is_unheard_at(chars, at + 1) and leads_to_number(chars, at + 1)
-}
-
-pub spec fn leads_to_number(chars: [Char], at: Int) -> Bool {
-  decreases chars.size - at
-
-  if is_unheard_at(chars, at) { return leads_to_number(chars, at + 1) }
-  is_digit_at(chars, at)
-    or name_at(chars, at) is some(:plain("decimal") | :plain("dash") | :plain("minus"))
-}
-
-pub spec fn is_unheard_at(chars: [Char], at: Int) -> Bool {
-  chars.get(at) is some(c)
-    and not says_something(c)
-    and c is not ',' | '.' | ';' | ':' | '!' | '?'
-    and name_at(chars, at) is none
-}
-
 // What's said in place of a mark, or of a hemisphere's letter.
 pub spec fn name_at(chars: [Char], at: Int) -> Word? {
   if is_degree_sign_at(chars, at) { return :plain("degrees") }
@@ -218,8 +223,60 @@ pub spec fn name_at(chars: [Char], at: Int) -> Word? {
   mark_reading(chars, at)
 }
 
+// ---- Numbers ----
+
+// What's said for a mark that's part of a number.
+pub spec fn mark_reading(chars: [Char], at: Int) -> Word? {
+  c = chars.get(at) else return none
+  if is_digit_at(chars, at - 1) {
+    if is_dash_before_number_at(chars, at) { return :plain("dash") }
+    if is_decimal_point_at(chars, at) { return :plain("decimal") }
+    if is_digit_at(chars, at + 1) {
+      if c == '·' { return :plain("decimal") }
+      if is_comma(c) { return :plain("comma") }
+      if is_colon(c) { return :plain("colon") }
+      if is_slash(c) { return :plain("slash") }
+    }
+  } else if at == 0 or may_precede_number(chars[at - 1]) or is_opening_quote_at(chars, at - 1) {
+    if is_dash_before_number_at(chars, at) {
+      return :plain(if c == '−' { "minus" } else { "dash" })
+    }
+
+    if is_decimal_point_at(chars, at) { return :plain("decimal") }
+  }
+
+  none
+}
+
+spec fn is_dash_before_number_at(chars: [Char], at: Int) -> Bool {
+  chars.get(at) is some(c) and is_dash(c) and is_unsigned_number_at(chars, at + 1)
+}
+
+spec fn is_unsigned_number_at(chars: [Char], at: Int) -> Bool {
+  is_digit_at(chars, at) or is_decimal_point_at(chars, at)
+}
+
+spec fn is_decimal_point_at(chars: [Char], at: Int) -> Bool {
+  chars.get(at) is some('.' | '．' | '٫') and is_digit_at(chars, at + 1)
+}
+
+spec fn is_opening_quote_at(chars: [Char], at: Int) -> Bool {
+  chars.get(at) is some('\'' | '"') and chars.get(at - 1) is none | some(' ')
+}
+
+spec fn may_precede_number(c: Char) -> Bool {
+  c is ' ' | ';'
+    or is_dash(c)
+    or is_comma(c)
+    or is_colon(c)
+    or is_slash(c)
+    or unicode.category(c) is :open_punctuation | :initial_punctuation | :math_symbol
+}
+
+// ---- Coordinates ----
+
 pub spec fn coordinate_reading(chars: [Char], at: Int) -> Word? {
-  if is_any_fraction_at(chars, at) { return :plain("decimal") }
+  if is_decimal_or_raised_point_at(chars, at) { return :plain("decimal") }
   if is_minute_mark_at(chars, at) {
     return :plain(if is_minute_mark_at(chars, at + 1) { "seconds" } else { "minutes" })
   }
@@ -266,29 +323,6 @@ pub spec fn leads_to_hemisphere(chars: [Char], at: Int) -> Bool {
   }
 }
 
-// What's said for a mark that's part of a number.
-pub spec fn mark_reading(chars: [Char], at: Int) -> Word? {
-  c = chars.get(at) else return none
-  if is_digit_at(chars, at - 1) {
-    if is_negative_at(chars, at) { return :plain("dash") }
-    if is_fraction_at(chars, at) { return :plain("decimal") }
-    if is_digit_at(chars, at + 1) {
-      if c == '·' { return :plain("decimal") }
-      if is_comma(c) { return :plain("comma") }
-      if is_colon(c) { return :plain("colon") }
-      if is_slash(c) { return :plain("slash") }
-    }
-  } else if at == 0 or may_precede_number(chars[at - 1]) or is_opening_quote_at(chars, at - 1) {
-    if is_negative_at(chars, at) {
-      return :plain(if c == '−' { "minus" } else { "dash" })
-    }
-
-    if is_fraction_at(chars, at) { return :plain("decimal") }
-  }
-
-  none
-}
-
 // A degree sign only counts as one after a digit.
 pub spec fn is_degree_sign_at(chars: [Char], at: Int) -> Bool {
   chars.get(at) is some('°')
@@ -302,57 +336,41 @@ pub spec fn is_angle_part_at(chars: [Char], at: Int) -> Bool {
     or mark_reading(chars, at) is not none
     or chars.get(at) is some(' ' | '"' | '”' | '\u{2033}')
     or is_minute_mark_at(chars, at)
-    or is_any_fraction_at(chars, at)
+    or is_decimal_or_raised_point_at(chars, at)
 }
 
 // An accent that's typed after the letter makes it another letter.
 pub spec fn is_hemisphere_at(chars: [Char], at: Int) -> Bool {
   chars.get(at) is some('N' | 'S' | 'E' | 'W')
-    and not (chars.get(at + 1) is some(next) and (is_letter(next) or is_accent(next)))
-}
-
-spec fn is_accent(c: Char) -> Bool {
-  unicode.category(c) is :nonspacing_mark | :spacing_mark | :enclosing_mark
+    and not (chars.get(at + 1) is some(next) and (is_letter(next) or is_combining_mark(next)))
 }
 
 spec fn is_minute_mark_at(chars: [Char], at: Int) -> Bool {
   chars.get(at) is some('\'' | '’' | '′')
 }
 
-spec fn is_any_fraction_at(chars: [Char], at: Int) -> Bool {
-  is_fraction_at(chars, at) or chars.get(at) is some('·') and is_digit_at(chars, at + 1)
+spec fn is_decimal_or_raised_point_at(chars: [Char], at: Int) -> Bool {
+  is_decimal_point_at(chars, at) or chars.get(at) is some('·') and is_digit_at(chars, at + 1)
 }
 
-spec fn is_negative_at(chars: [Char], at: Int) -> Bool {
-  chars.get(at) is some(c) and is_dash(c) and is_unsigned_at(chars, at + 1)
+// ---- Pauses between numbers ----
+
+// Whether only spaces and marks that aren't heard lie between this character and the next number.
+pub spec fn pauses_after(chars: [Char], at: Int) -> Bool {
+  is_unheard_at(chars, at + 1) and leads_to_number(chars, at + 1)
 }
 
-spec fn is_unsigned_at(chars: [Char], at: Int) -> Bool {
-  is_digit_at(chars, at) or is_fraction_at(chars, at)
+pub spec fn leads_to_number(chars: [Char], at: Int) -> Bool {
+  decreases chars.size - at
+
+  if is_unheard_at(chars, at) { return leads_to_number(chars, at + 1) }
+  is_digit_at(chars, at)
+    or name_at(chars, at) is some(:plain("decimal") | :plain("dash") | :plain("minus"))
 }
 
-spec fn is_fraction_at(chars: [Char], at: Int) -> Bool {
-  chars.get(at) is some('.' | '．' | '٫') and is_digit_at(chars, at + 1)
+pub spec fn is_unheard_at(chars: [Char], at: Int) -> Bool {
+  chars.get(at) is some(c)
+    and not says_something(c)
+    and c is not ',' | '.' | ';' | ':' | '!' | '?'
+    and name_at(chars, at) is none
 }
-
-spec fn is_digit_at(chars: [Char], at: Int) -> Bool {
-  chars.get(at) is some(c) and unicode.digit_value(c) is not none
-}
-
-spec fn is_opening_quote_at(chars: [Char], at: Int) -> Bool {
-  chars.get(at) is some('\'' | '"') and chars.get(at - 1) is none | some(' ')
-}
-
-spec fn may_precede_number(c: Char) -> Bool {
-  c is ' ' | ';'
-    or is_dash(c)
-    or is_comma(c)
-    or is_colon(c)
-    or is_slash(c)
-    or unicode.category(c) is :open_punctuation | :initial_punctuation | :math_symbol
-}
-
-pub spec fn is_dash(c: Char) -> Bool { c == '−' or unicode.category(c) is :dash_punctuation }
-spec fn is_comma(c: Char) -> Bool { c is ',' | '，' | '٬' }
-spec fn is_colon(c: Char) -> Bool { c is ':' | '：' }
-spec fn is_slash(c: Char) -> Bool { c is '/' | '\u{ff0f}' | '\u{2044}' }
