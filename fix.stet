@@ -4,8 +4,8 @@ part proofs/fix
 
 import ./position { Position, names_hemispheres, position_digits, position_words }
 import ./speech {
-  Word, digit_words, digits_of, digits_spoken, is_speakable, last_number_heard, number,
-  number_is_heard, says_distress, says_minus,
+  Word, digit_words, digits_of, digits_spoken, has_no_misleading_word, last_number_heard, number,
+  number_is_heard,
 }
 
 pub data Fix { position: Position, taken_at: Moment }
@@ -29,6 +29,10 @@ Refusal is Shown {
 // the fix could be of any age.
 const clock_tolerance = 1m
 
+// No date is spoken, so a fix that's this old says its age under any limit. Yesterday's would
+// otherwise pass for today's.
+const ambiguous_age = 12h
+
 // A fix that's ahead by no more than the limit isn't refused, though it may get a warning.
 pub fn refusal(fix: Fix, now: Moment, max_age: AgeLimit) -> Refusal? {
   claim (result is none) == is_fresh(fix, now, max_age)
@@ -40,7 +44,7 @@ pub fn refusal(fix: Fix, now: Moment, max_age: AgeLimit) -> Refusal? {
 // Reads the position, the hour and minute of the fix, and then any warning about its age.
 pub fn spoken(fix: Fix, now: Moment, max_age: AgeLimit) -> List<Word> {
   claim is_reading_of(result, fix, now, max_age)
-  claim is_speakable(result) and not says_minus(result) and not says_distress(result)
+  claim has_no_misleading_word(result)
 
   position.spoken(fix.position) + spoken_time(fix.taken_at) + spoken_warning(fix, now, max_age)
 }
@@ -70,15 +74,14 @@ fn spoken_warning(fix: Fix, now: Moment, max_age: AgeLimit) -> List<Word> {
   claim not result.any(
     word => word is :plain("north") | :plain("south") | :plain("east") | :plain("west")
   )
-  claim is_speakable(result) and not says_minus(result) and not says_distress(result)
+  claim has_no_misleading_word(result)
 
   age = now - fix.taken_at
   if -age > max_age or -age > clock_tolerance {
     return [:attached(","), :plain("warning, the age of this fix is unknown")]
   }
 
-  // No date is spoken, so under a long limit yesterday's fix would otherwise pass for today's.
-  if age > max_age or age >= 12h { spoken_age(age) } else { [] }
+  if age > max_age or age >= ambiguous_age { spoken_age(age) } else { [] }
 }
 
 // The age is rounded up, so that a fix never sounds fresher than it is.

@@ -4,7 +4,7 @@ import unicode
 import ./characters { digit_value, plain_mark }
 import ./phrase { Phrase }
 import ./phrase_rules { digits_among, is_dash }
-import ./speech { Word, digits_spoken, is_speakable, says_distress, says_minus }
+import ./speech { Word, digits_spoken, has_no_misleading_word }
 import ./spelling { is_spelling_of, spelled }
 
 // Reads nine digits in groups of three. Anything else is spelled with a warning, since a mistyped
@@ -12,7 +12,7 @@ import ./spelling { is_spelling_of, spelled }
 pub fn spoken(typed: Phrase) -> List<Word> {
   claim is_mmsi_reading(result, typed.chars)
   claim digits_spoken(result) == digits_among(typed.chars)
-  claim is_speakable(result) and not says_minus(result) and not says_distress(result)
+  claim has_no_misleading_word(result)
 
   digits = nine_digits(typed.chars)
     else return spelled(typed) + [:attached(","), :plain("warning, this MMSI may be wrong")]

@@ -18,7 +18,6 @@ pub fn Phrase.of(text: Str) -> Phrase? {
   claim if result is some(phrase) { phrase.chars == tidied(chars_of(text)) }
   claim if result is some(phrase) { digits_among(phrase.chars) == digits_written(text) }
   claim if result is some(phrase) { phrase.chars.any(c => says_something(c)) }
-  claim if text.is_empty() { result is none }
   claim if result is none { digits_written(text).is_empty() }
 
   typed = numerals.write_out(text.char_list())

@@ -1,8 +1,6 @@
 // Latitude and longitude, and how they're read aloud.
 
-import ./speech {
-  Word, digit_words, digits_of, digits_spoken, is_speakable, number, says_distress, says_minus,
-}
+import ./speech { Word, digit_words, digits_of, digits_spoken, has_no_misleading_word, number }
 
 // A thousandth of a minute is under two meters, and is what chartplotters show.
 pub type Minutes = Decimal(3) where 0 <= it < 60
@@ -85,7 +83,7 @@ pub fn spoken(position: Position) -> List<Word> {
   claim digits_spoken(result) == position_digits(position)
   claim names_hemispheres(result, position)
   claim not result.any(word => word is :plain(text) and text.starts_with("warning"))
-  claim is_speakable(result) and not says_minus(result) and not says_distress(result)
+  claim has_no_misleading_word(result)
 
   Position { latitude, longitude } = position
   angle(latitude.degrees, 2, latitude.minutes)

@@ -75,6 +75,11 @@ pub spec fn last_number_heard(words: [Word]) -> Int {
   last_number_heard(words[..words.size - 1]) * 10 + digit
 }
 
+// Whether the words are free of a hidden numeral, a "minus", and any word that signals distress.
+pub spec fn has_no_misleading_word(words: [Word]) -> Bool {
+  is_speakable(words) and not says_minus(words) and not says_distress(words)
+}
+
 pub spec fn says_minus(words: [Word]) -> Bool { words.has(:plain("minus")) }
 
 // Typed text has a word for each character, so only a word that the script adds can count here.

@@ -4,7 +4,7 @@ import unicode
 import ./characters { digit_value }
 import ./phrase { Phrase }
 import ./phrase_rules { digits_among, says_something }
-import ./speech { Word, digits_spoken, is_speakable, says_distress, says_minus }
+import ./speech { Word, digits_spoken, has_no_misleading_word }
 
 // Alfa and Juliett are the official spellings.
 const alphabet: [Str; 26] = [
@@ -17,7 +17,7 @@ const alphabet: [Str; 26] = [
 pub fn spelled(phrase: Phrase) -> List<Word> {
   claim is_spelling_of(result, phrase.chars)
   claim digits_spoken(result) == digits_among(phrase.chars)
-  claim is_speakable(result) and not says_minus(result) and not says_distress(result)
+  claim has_no_misleading_word(result)
 
   proof plain_letters_keep_digits(phrase.chars)
   spell_each(phrase.chars.flat_map(c => plain_letters(c) else [c]))
@@ -26,12 +26,12 @@ pub fn spelled(phrase: Phrase) -> List<Word> {
 fn spell_each(chars: [Char]) -> List<Word> {
   claim spells_each(result, chars)
   claim digits_spoken(result) == digits_among(chars)
-  claim is_speakable(result) and not says_minus(result) and not says_distress(result)
+  claim has_no_misleading_word(result)
 
   var words = List<Word>()
   for at, c in chars {
-    invariant digits_spoken(words) == digits_among(chars[..at]) and is_speakable(words)
-    invariant spells_each(words, chars[..at]) and not says_minus(words) and not says_distress(words)
+    invariant digits_spoken(words) == digits_among(chars[..at]) and has_no_misleading_word(words)
+    invariant spells_each(words, chars[..at])
 
     if digit_value(c) is some(digit) {
       words.push(:digit(digit))
