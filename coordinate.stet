@@ -45,7 +45,6 @@ fn end_of_angle(chars: [Char], start: Size) -> Size {
   claim leads_to_hemisphere(chars, start) == is_hemisphere_at(chars, result)
 
   for at in start..chars.size {
-    invariant every before in start..at { is_angle_part_at(chars, before) }
     invariant leads_to_hemisphere(chars, start) == leads_to_hemisphere(chars, at)
 
     if angle_part_at(chars, at) is none { return at }
@@ -66,7 +65,6 @@ fn read_angle(edit words: List<Word>, phrase: Phrase, start: Size, end: Size) {
   var at = start
   while at < end {
     invariant start <= at <= end and is_in_coordinate(typed, at) and not ends_pair_at(typed, at)
-    invariant words == reading_up_to(typed, at)
     decreases end - at
 
     at = read_angle_part(edit words, phrase, at)

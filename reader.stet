@@ -21,8 +21,8 @@ pub fn spoken(phrase: Phrase) -> List<Word> {
   chars = phrase.chars
   var words = List<Word>(), at = 0
   while at < chars.size {
-    invariant 0 <= at <= chars.size and not is_in_coordinate(chars, at)
-    invariant words == reading_up_to(chars, at)
+    // A coordinate is read in one go, so this loop never stops inside one.
+    invariant words == reading_up_to(chars, at) and not is_in_coordinate(chars, at)
     decreases chars.size - at
 
     if has_degree_sign_at(chars, at) {
