@@ -22,9 +22,10 @@ pub fn has_degree_sign_at(chars: [Char], at: Int) -> Bool {
 // Adds the word for a degree sign, and if that opens a coordinate, the words for the rest of it.
 // Returns the index of the first character that's still to be read.
 pub fn read_from_degree_sign(edit words: List<Word>, phrase: Phrase, sign: Size) -> Size {
+  require sign < phrase.chars.size
   proved require is_degree_sign_at(phrase.chars, sign), words == reading_up_to(phrase.chars, sign)
-  claim sign < result <= phrase.chars.size and not is_in_coordinate(phrase.chars, result)
-  claim words == reading_up_to(phrase.chars, result)
+  claim sign < result <= phrase.chars.size
+  claim words == reading_up_to(phrase.chars, result) and not is_in_coordinate(phrase.chars, result)
 
   prove reading_at(phrase.chars, sign) == [Word.plain("degrees")]
   words.push(:plain("degrees"))
@@ -40,8 +41,9 @@ pub fn read_from_degree_sign(edit words: List<Word>, phrase: Phrase, sign: Size)
 // The search never passes the next degree sign, so the time stays in step with the text's length.
 fn end_of_angle(chars: [Char], start: Size) -> Size {
   require start <= chars.size
-  claim start <= result <= chars.size and not is_angle_part_at(chars, result)
+  claim start <= result <= chars.size
   claim every at in start..result { is_angle_part_at(chars, at) }
+  claim not is_angle_part_at(chars, result)
   claim leads_to_hemisphere(chars, start) == is_hemisphere_at(chars, result)
 
   for at in start..chars.size {
@@ -57,6 +59,7 @@ fn end_of_angle(chars: [Char], start: Size) -> Size {
 fn read_angle(edit words: List<Word>, phrase: Phrase, start: Size, end: Size) {
   spec typed = phrase.chars
 
+  require end < phrase.chars.size
   proved require start <= end, is_degree_sign_at(typed, start - 1), is_hemisphere_at(typed, end)
   proved require every at in start..end { is_angle_part_at(typed, at) }
   proved require is_in_coordinate(typed, start), words == reading_up_to(typed, start)
@@ -75,9 +78,11 @@ fn read_angle(edit words: List<Word>, phrase: Phrase, start: Size, end: Size) {
 fn read_angle_part(edit words: List<Word>, phrase: Phrase, at: Size) -> Size {
   spec typed = phrase.chars
 
+  require at < phrase.chars.size
   proved require is_in_coordinate(typed, at), is_angle_part_at(typed, at)
   proved require not ends_pair_at(typed, at), words == reading_up_to(typed, at)
-  claim result == at + 1 or (result == at + 2 and is_angle_part_at(typed, at + 1))
+  claim at < result <= at + 2
+  claim if result == at + 2 { is_angle_part_at(typed, at + 1) }
   claim is_in_coordinate(typed, result) and not ends_pair_at(typed, result)
   claim words == reading_up_to(typed, result)
 
@@ -117,6 +122,7 @@ fn read_angle_part(edit words: List<Word>, phrase: Phrase, at: Size) -> Size {
 
 // Every mark in a coordinate gets a word, so only a space can let two of its numbers run together.
 fn needs_pause_after(phrase: Phrase, at: Size) -> Bool {
+  require at < phrase.chars.size
   proved require has_digit_at(phrase.chars, at), is_in_coordinate(phrase.chars, at + 1)
   claim result == pauses_after(phrase.chars, at)
 
