@@ -6,9 +6,6 @@ package=$PWD
 work=$(mktemp -d)
 trap 'rm -rf "$work"' EXIT
 cd "$work"
-mkdir src
-head -n 1 "$package/package.stet" > package.stet
-stet add "$package" marine/distress_call
 
 # Prints the README's code block that follows the line "<!-- example: $1 -->". If there's none, it
 # fails and says so.
@@ -16,6 +13,15 @@ block() {
   sed -n "/^<!-- example: $1 -->\$/,/^\`\`\`\$/p" "$package/README.md" | sed '1,2d;$d' | grep '' ||
     { echo "README.md has no example named $1" >&2; exit 1; }
 }
+
+# Follow the first steps as they're shown. The time of the fix comes from the real clock.
+setup=$(block setup | sed 's/PATH_TO_THIS_PACKAGE/"$package"/')
+eval "$setup"
+block mayday > src/main.stet
+eval "$(block run)" > printed
+without_time() { sed 's/, at [a-z ]* UTC$//'; }
+block mayday_output | without_time > first.expected
+without_time < printed | diff first.expected -
 
 # Runs the program on standard input at $1 minutes before noon, with a fix that's $2 old.
 run() {
@@ -67,7 +73,9 @@ with_call usual_crew | run 3 2m
 block usual_crew_output > usual_crew.expected
 grep "^Persons aboard" printed | diff usual_crew.expected -
 
-{ echo; block ban; } >> package.stet
+# The ban's block takes the place of the one that the program was made with.
+{ sed '/^limits/,/^$/d' package.stet; echo; block ban; } > banned
+mv banned package.stet
 for kind in mayday pan_pan relay; do
   # With the ban, the example's own fallback can't be built.
   cp $kind.example src/main.stet

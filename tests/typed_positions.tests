@@ -106,6 +106,10 @@ test "a position with its letters first has its first angle read with the second
 test "an abbreviation after a bearing is taken for a hemisphere" {
   expect read_out("course 090° E.T.A. 14:30")
     == "course zero nine zero degrees east.T.A. one four colon three zero"
+
+  // README.md gives these two ways around it.
+  expect read_out("090° ETA") == "zero nine zero degrees ETA"
+  expect read_out("090°, E.T.A.") == "zero nine zero degrees, E.T.A."
 }
 
 test "the ordinal º isn't a degree sign" {
