@@ -225,7 +225,7 @@ So `50°12.5'N` is "five zero degrees one two decimal five minutes north".
 Nothing else is taken for a position, since that would be a guess. `50 12N` and `50.2, -1.5` get no hemisphere word, and nor does `50º12'N`, whose º isn't the degree sign, ° (U+00B0).
 
 The rule has two limits that can mislead a listener:
-- **A position with its letters first is misread.** The first angle takes the second angle's letter, and the second angle gets no hemisphere. So `N50°12.5' W001°30.0'` is read as `N five zero degrees one two decimal five minutes west zero zero one degrees three zero decimal zero '`. Type each letter after its angle, as in `50°12.5'N 001°30.0'W`.
+- **A position with its letters first is misread.** The first angle takes the second angle's letter, and the second angle gets no hemisphere. So `N50°12.5' W001°30.0'` is read as `N five zero degrees one two decimal five minutes west zero zero one degrees three zero decimal zero '`. An angle on its own, such as `N 50°12'`, gets no hemisphere word either. Type each letter after its angle, as in `50°12.5'N 001°30.0'W`.
 - **A capital N, S, E or W after a bearing is taken for a hemisphere,** unless another letter follows it straight away. So `course 090° E.T.A. 14:30` is read as `course zero nine zero degrees east.T.A. one four colon three zero`. Type `ETA`, or put a comma after the bearing.
 
 ## The package's types and functions
