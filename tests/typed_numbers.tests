@@ -55,6 +55,7 @@ test "the marks of other scripts are named too" {
 test "a dash before a number is read as a dash, since it may not be a sign" {
   expect read_out("POB:-5 adults") == "POB: dash five adults"
   expect read_out("-2 injured") == "dash two injured"
+  expect read_out("－5") == "dash five"
   expect read_out("air -15") == "air dash one five"
 }
 
